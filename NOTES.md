@@ -1,0 +1,18 @@
+# Notes
+
+## Open questions
+- **How does the instrument round?** The spec doesn't say, so the user has to, and there's no
+  default. The instrument is taken to round the *rise* from the entry on the left: down, up, or to
+  the nearest with halves going up. One that rounds halves to even, rounds a negative output toward
+  zero, or stores a rounded slope isn't modeled.
+- **What does it do outside the table?** Nothing is assumed. A table has an entry at the first and at
+  the last supplied reading, and both count toward the size limit.
+
+## Rules that must always hold
+1. At every reading that I supplied, the output is inside my interval, after the instrument's
+   rounding.
+2. The output never falls as the reading rises, even between my readings.
+3. The table fits in the instrument, and its entries are whole numbers at my readings.
+4. My tolerances are never widened. If no table is found, I'm told so and get none.
+5. I'm only told that no shorter table exists when that's true.
+6. The measurements that are said to force a bend really do.
