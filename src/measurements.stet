@@ -1,0 +1,31 @@
+// What the maker supplies, and the CSV that it comes in.
+import csv
+import ./instrument { Value }
+
+// A raw reading, with the lowest and the highest output that are acceptable for it.
+pub data Measurement { reading: Value, lowest: Value, highest: Value }
+  where lowest <= highest, "the lowest output is above the highest"
+
+Measurement is csv.Csv
+
+pub type NoMeasurements {}
+
+NoMeasurements is Shown {
+  fn text(self) -> LogLine { "there are no measurements" }
+}
+
+// Returns how far inside the interval `output` is. That's 0 on an edge, and negative outside.
+pub fn Measurement.margin(self, output: Value) -> Int {
+  claim (result >= 0) == (@lowest <= output <= @highest)
+
+  min(output - @lowest, @highest - output)
+}
+
+pub fn parse(text: Str) -> List<Measurement> {
+  claim if succeeds { result.size > 0 }
+
+  if text.is_blank() { fail NoMeasurements {} }
+  measurements = csv.decode<Measurement>(text, ',', csv.RecordOptions { trim_cells: true })
+  if measurements.is_empty() { fail NoMeasurements {} }
+  measurements
+}
