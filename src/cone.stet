@@ -1,15 +1,13 @@
 // The slopes that a segment can take from one corner, and still pass through the bands so far.
 import ./instrument { Entry, Rounding, Value, gives, is_segment, max_value }
 import ./measurements { Measurement }
+import ./spans { Span }
 
 // The slope `half_steps / (2 * run)`. Rounding to the nearest changes its answer at halves.
 data Slope { half_steps: HalfSteps, run: Run }
 type HalfSteps = Int where -max_half_steps <= it <= max_half_steps
 type Run = Int where 1 <= it <= 2 * max_value
 const max_half_steps = 4 * max_value + 2
-
-// The outputs from `low` to `high`, including both.
-pub data Span { low: Value, high: Value } where low <= high
 
 // A slope that's exactly on an edge is inside `lower` and outside `upper`, unless the instrument
 // rounds up. Then it's the other way around.

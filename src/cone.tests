@@ -1,5 +1,6 @@
 import ./instrument { interpolate }
 import ./samples { measured }
+import ./spans { Span }
 
 const origin = Entry { reading: 0, output: 0 }
 

@@ -1,0 +1,72 @@
+// Sets of outputs. A tolerance may be billions wide, so they're kept as runs.
+import ./instrument { Value }
+
+// The outputs from `low` to `high`, including both.
+pub data Span { low: Value, high: Value } where low <= high
+
+pub fn Span.size(self) -> Int { @high - @low + 1 }
+
+// The spans are in order, with a gap between each and the next.
+pub type SpanSet { pub readonly spans: List<Span> }
+
+pub fn SpanSet.new() -> SpanSet { SpanSet { spans: [] } }
+
+pub fn SpanSet.size(self) -> Int { @spans.sum(span => span.size()) }
+
+pub fn SpanSet.add(edit self, span: Span) {
+  first = @spans.partition_point(kept => kept.high + 1 < span.low)
+  var end = first, merged = span
+  while end < @spans.size and @spans[end].low <= span.high + 1 {
+    merged = Span {
+      low: min(merged.low, @spans[end].low),
+      high: max(merged.high, @spans[end].high),
+    }
+
+    end += 1
+  }
+
+  if end == first {
+    @spans.insert(first, merged)
+  } else {
+    @spans[first] = merged
+    @spans.remove_range(first + 1, end)
+  }
+}
+
+pub fn SpanSet.without(self, other: SpanSet) -> SpanSet {
+  var spans = List<Span>()
+  for span in @spans {
+    var low: Int = span.low
+    first = other.spans.partition_point(hole => hole.high < span.low)
+    for hole in other.spans[first..] {
+      if hole.low > span.high { break }
+      if low < hole.low { spans.push(Span { low, high: hole.low - 1 }) }
+      low = hole.high + 1
+    }
+
+    if low <= span.high { spans.push(Span { low, high: span.high }) }
+  }
+
+  SpanSet { spans }
+}
+
+// Returns `count` outputs that are evenly spaced through the set, with its lowest and its highest.
+// If the set has no more than that, it returns them all.
+pub fn SpanSet.spread(self, count: Int) -> List<Value> {
+  require count >= 2
+
+  size = @size()
+  wanted = min(count, size)
+  var outputs = List<Value>(), at = 0, passed = 0
+  for step in 0..wanted {
+    rank = if wanted == size { step } else { Int(i128(step) * (size - 1) / (wanted - 1)) }
+    while rank - passed >= @spans[at].size() {
+      passed += @spans[at].size()
+      at += 1
+    }
+
+    outputs.push(@spans[at].low + rank - passed)
+  }
+
+  outputs
+}
