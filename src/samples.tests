@@ -15,3 +15,21 @@ pub data Scattered { reading: Small, lowest: Small, width: Width }
 pub fn scatter(points: [Scattered]) -> List<Measurement> {
   points.map(point => measured(point.reading, point.lowest, point.lowest + point.width))
 }
+
+type Gap = Int where 1 <= it <= 4
+type Climb = Int where -1 <= it <= 5
+
+// The way from one measurement of a mostly rising curve to the next.
+pub data Step { gap: Gap, climb: Climb, width: Width }
+pub type Steps = List<Step> where 1 <= it.size <= 10
+
+pub fn walk(steps: Steps) -> List<Measurement> {
+  var given = List<Measurement>(), reading = -5, lowest = -5
+  for step in steps {
+    reading += step.gap
+    lowest += step.climb
+    given.push(measured(reading, lowest, lowest + step.width))
+  }
+
+  given
+}

@@ -1,0 +1,68 @@
+// The spec, worked out slowly and with none of the program's code.
+import ./instrument { Entry, Rounding }
+import ./measurements { Measurement }
+
+fn line_output(from: Entry, to: Entry, rounding: Rounding, reading: Int) -> Int {
+  mode: Round = match rounding {
+    :down => :floor
+    :nearest => :half_up
+    :up => :ceiling
+  }
+
+  rise = (to.output - from.output).mul_div(reading - from.reading, to.reading - from.reading, mode)
+  from.output + (rise else panic("a part of the rise fits"))
+}
+
+pub fn segment_fits(given: [Measurement], from: Entry, to: Entry, rounding: Rounding) -> Bool {
+  from.reading < to.reading and from.output <= to.output and given.all(one => {
+    not (from.reading <= one.reading <= to.reading)
+      or one.lowest <= line_output(from, to, rounding, one.reading) <= one.highest
+  })
+}
+
+// Every whole-number corner that's inside all the intervals at its reading, in order.
+fn corners(given: [Measurement]) -> List<Entry> {
+  var all = List<Entry>()
+  for one in given.sorted_by(one => one.reading) {
+    for output in one.lowest..=one.highest {
+      if given.all(
+        other => other.reading != one.reading or other.lowest <= output <= other.highest
+      ) {
+        all.push_unique(Entry { reading: one.reading, output })
+      }
+    }
+  }
+
+  all
+}
+
+pub fn is_good_table(given: [Measurement], entries: [Entry], rounding: Rounding) -> Bool {
+  for i in 1..entries.size {
+    if not segment_fits(given, entries[i - 1], entries[i], rounding) { return false }
+  }
+
+  possible = corners(given)
+  entries.all(entry => possible.has(entry))
+    and given.all(one => entries[0].reading <= one.reading <= entries[entries.size - 1].reading)
+}
+
+// Tries every pair of corners. Returns none if there's no table at all.
+pub fn fewest_entries(given: [Measurement], rounding: Rounding) -> Int? {
+  var reached = List<(Entry, Int)>()
+  for to in corners(given) {
+    if given.all(one => one.reading >= to.reading) {
+      reached.push((to, 1))
+    } else if reached
+          .filter(((from, _)) => segment_fits(given, from, to, rounding))
+          .map(pair => pair.1)
+          .min()
+        is some(count) {
+      reached.push((to, count + 1))
+    }
+  }
+
+  reached
+    .filter(((end, _)) => given.all(one => one.reading <= end.reading))
+    .map(pair => pair.1)
+    .min()
+}

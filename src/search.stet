@@ -1,0 +1,102 @@
+// A breadth-first search for a short chain. Each round adds one segment: it opens a cone at each
+// corner that the round before was the first to reach, and collects the corners where those end.
+import ./cone { Cone }
+import ./instrument { Entry, Rounding, interpolate }
+import ./measurements { Measurement }
+import ./spans { Span, SpanSet }
+
+// A whole-number output in the band with this index.
+data Corner { band: Size, entry: Entry }
+
+// The outputs in one band that a round was the first to reach.
+data Arrivals { band: Size, outputs: SpanSet }
+
+// Both lists have a set for each band.
+type Search {
+  bands: [Measurement],
+  rounding: Rounding,
+  reached_earlier: List<SpanSet>,
+  reached_now: List<SpanSet>,
+  touched_bands: List<Size> = [],
+}
+
+// Returns a chain with the fewest corners. `bands` has to come from `bands.tighten`, so that each
+// round gets at least one band further.
+pub fn find_chain(bands: [Measurement], rounding: Rounding) -> List<Entry> {
+  require bands.size > 0
+
+  empty = List.filled(bands.size, SpanSet())
+  var search = Search { bands, rounding, reached_earlier: empty, reached_now: empty }
+  search.reach(0, Span { low: bands[0].lowest, high: bands[0].highest })
+
+  var rounds = List<List<Arrivals>>()
+  while search.reached_now[bands.size - 1].spans.is_empty() {
+    frontier = search.end_round()
+    if frontier.is_empty() { panic("a tightened band always leads on to the next") }
+    for start in search.starts(frontier) { search.open_cone(start) }
+    rounds.push(frontier)
+  }
+
+  search.trace_back(rounds)
+}
+
+fn Search.reach(edit self, band: Size, outputs: Span) {
+  if @reached_now[band].spans.is_empty() { @touched_bands.push(band) }
+  @reached_now[band].add(outputs)
+}
+
+// Returns the corners that are new in this round, in order of their bands.
+fn Search.end_round(edit self) -> List<Arrivals> {
+  var frontier = List<Arrivals>()
+  for band in replace(edit @touched_bands, []).sorted() {
+    outputs = replace(edit @reached_now[band], SpanSet()).without(@reached_earlier[band])
+    for span in outputs.spans { @reached_earlier[band].add(span) }
+    if not outputs.spans.is_empty() { frontier.push(Arrivals { band, outputs }) }
+  }
+
+  frontier
+}
+
+fn Search.starts(self, frontier: [Arrivals]) -> List<Corner> {
+  var corners = List<Corner>()
+  for arrivals in frontier {
+    reading = @bands[arrivals.band].reading
+    for output in arrivals.outputs.spread(Int.max_value()) {
+      corners.push(Corner { band: arrivals.band, entry: Entry { reading, output } })
+    }
+  }
+
+  corners
+}
+
+fn Search.open_cone(edit self, start: Corner) {
+  var cone = Cone(start.entry, @rounding)
+  for band in start.band + 1..@bands.size {
+    cone.narrow(@bands[band])
+    if cone.is_closed() { return }
+    if cone.ends_at(@bands[band].reading) is some(outputs) { @reach(band, outputs) }
+  }
+}
+
+// Finds each corner's predecessor again. Storing them would split the runs into single outputs.
+fn Search.trace_back(self, rounds: [List<Arrivals>]) -> List<Entry> {
+  last = @bands.size - 1
+  end = Entry { reading: @bands[last].reading, output: @reached_now[last].spans[0].low }
+  var corner = Corner { band: last, entry: end }, entries: List<Entry> = [end]
+  for frontier in reverse rounds {
+    starts = @starts(frontier)
+    corner = starts.first_where(start => @connects(start, corner))
+      else panic("a corner is reached from the round before")
+    entries.push(corner.entry)
+  }
+
+  entries.reversed()
+}
+
+fn Search.connects(self, from: Corner, to: Corner) -> Bool {
+  from.band < to.band
+    and from.entry.output <= to.entry.output
+    and @bands[from.band..to.band].all(band => {
+      band.margin(interpolate(from.entry, to.entry, @rounding, band.reading)) >= 0
+    })
+}
