@@ -1,0 +1,56 @@
+// These tests run the real main on a simulated machine.
+import server/scenarios { CommandResult, run_command }
+
+const header = "reading,lowest,highest\n"
+const knee = header + "0,0,0\n10,9,11\n20,20,20\n30,48,52\n40,80,80\n"
+
+fn with_tool(scene: fn()) {
+  scenarios.run(main, autostart: false, files: [("knee.csv", knee)], scene)
+}
+
+fn refusal(exit_code: u8, message: Str) -> CommandResult {
+  CommandResult { exit_code, stderr: "caltable: {message}\n" }
+}
+
+test "prints the table for a file or for standard input" with scenarios {
+  expected = """
+    Table: 3 entries (room for 4), rounded down
+      reading  output
+            0       0
+           20      20
+           40      80
+    No shorter table exists.
+
+    """
+  with_tool(() => {
+    expect run_command("knee.csv -n 4 -r down") == CommandResult { stdout: expected }
+    expect run_command("-n 4 -r down", input: knee) == CommandResult { stdout: expected }
+  })
+}
+
+test "prints no table when none meets the tolerances" with scenarios {
+  with_tool(() => {
+    expect run_command("knee.csv -n 2 -r down")
+      == refusal(1, "no table fits in 2 entries: these tolerances need 3")
+    expect run_command("-n 9 -r up", input: header + "1,5,6\n2,3,4\n") == refusal(
+      1,
+      "no table exists: the output would have to fall between reading 1 (5 to 6) and reading 2 (3 to 4)",
+    )
+    expect run_command("-n 9 -r up", input: header + "1,5,6\n1,3,4\n") == refusal(
+      1,
+      "no table exists: no output is inside both reading 1 (5 to 6) and reading 1 (3 to 4)",
+    )
+  })
+}
+
+test "bad input and bad options exit with 2" with scenarios {
+  with_tool(() => {
+    expect run_command("x -n 4 -r up") == refusal(2, "\"x\": no such file or folder")
+    expect run_command("-n 4 -r up", input: header) == refusal(2, "there are no measurements")
+    expect run_command("-n 4 -r up", input: header + "1,5,4\n")
+      == refusal(2, "the lowest output is above the highest, on line 2")
+    for arguments in ["-n 4", "-r up", "-n 0 -r up", "-n 4 -r sideways"] {
+      expect run_command("knee.csv {arguments}").exit_code == 2
+    }
+  })
+}

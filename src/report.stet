@@ -1,0 +1,48 @@
+// The words and columns that the user reads.
+import unicode
+import ./bands { Conflict }
+import ./calibrate { TooLong }
+import ./instrument { Rounding, Table }
+import ./measurements { Measurement }
+
+table rounding_words(rounding: Rounding) -> Str {
+  :down    => "rounded down"
+  :nearest => "rounded to the nearest, halves up"
+  :up      => "rounded up"
+}
+
+fn entry_words(count: Int) -> Text { count.with_noun("entry", "entries") }
+
+fn measurement_words(one: Measurement) -> Text {
+  "reading {one.reading} ({one.lowest} to {one.highest})"
+}
+
+// Lines up the rows to the right, under their headings.
+fn columns(headings: [Text], rows: [List<Text>]) -> Text {
+  var all: List<List<Text>> = [headings]
+  all.extend(rows)
+  aligned = unicode.format_table(all, List.filled(headings.size, unicode.Align.right))
+  aligned.lines().map(line => "  {line}\n").join("")
+}
+
+pub fn table_section(lookup: Table, max_entries: Int) -> Text {
+  rows = lookup.entries.map(entry => ["{entry.reading}", "{entry.output}"].list())
+  "Table: {entry_words(lookup.entries.size)} (room for {max_entries}), "
+    + "{rounding_words(lookup.rounding)}\n"
+    + columns(["reading", "output"], rows)
+    + "No shorter table exists.\n"
+}
+
+pub fn conflict(found: Conflict) -> Text {
+  harm = if found.earlier.reading == found.later.reading {
+    "no output is inside both"
+  } else {
+    "the output would have to fall between"
+  }
+
+  "no table exists: {harm} {measurement_words(found.earlier)} and {measurement_words(found.later)}"
+}
+
+pub fn too_long(refusal: TooLong, max_entries: Int) -> Text {
+  "no table fits in {entry_words(max_entries)}: these tolerances need {refusal.entry_count}"
+}
