@@ -2,12 +2,15 @@
 import ./bands
 import ./instrument { Rounding, Table }
 import ./measurements { Measurement }
-import ./search
+import ./search { Beam }
 
 pub type EntryLimit = Int where it >= 1
 
 // The shortest table that was found has more entries than the instrument has room for.
-pub data TooLong { entry_count: Int }
+pub data TooLong { entry_count: Int, lower_bound: Int }
+
+// No table that meets the measurements has fewer than `lower_bound` entries.
+pub data Calibration { lookup: Table, lower_bound: Int }
 
 // Returns true if the table has its entries at measured readings, and meets every measurement.
 fn is_acceptable(lookup: Table, measurements: [Measurement]) -> Bool {
@@ -33,19 +36,23 @@ pub fn calibrate(
   measurements: [Measurement],
   rounding: Rounding,
   max_entries: EntryLimit,
-) -> Table {
+  beam: Beam? = none,
+) -> Calibration {
   require measurements.size > 0
   claim if succeeds {
-    result.rounding == rounding and result.entries.size <= max_entries
+    result.lookup.rounding == rounding and result.lookup.entries.size <= max_entries
   }
 
-  claim if succeeds { is_acceptable(result, measurements) }
+  claim if succeeds { is_acceptable(result.lookup, measurements) }
 
-  entries = search.find_chain(bands.tighten(measurements), rounding)
-  if entries.size > max_entries { fail TooLong { entry_count: entries.size } }
+  tightened = bands.tighten(measurements)
+  chain = search.find_chain(tightened, rounding, beam else search.default_beam(tightened.size))
+  entries = chain.entries
+  lower_bound = chain.lower_bound
+  if entries.size > max_entries { fail TooLong { entry_count: entries.size, lower_bound } }
 
   // This goes by the measurements as they were supplied, and not by the search's bands.
   lookup = Table { entries, rounding }
   if not is_acceptable(lookup, measurements) { panic("the search proposed a bad table") }
-  lookup
+  Calibration { lookup, lower_bound }
 }

@@ -12,7 +12,7 @@ test "gives the shortest good table, or the right refusal" (
     return
   }
 
-  expect model.is_good_table(given, calibrate(given, rounding, fewest).entries, rounding)
+  expect model.is_good_table(given, calibrate(given, rounding, fewest).lookup.entries, rounding)
   if fewest > 1 {
     expect calibrate(given, rounding, fewest - 1) fails TooLong { .. }
   }

@@ -7,6 +7,7 @@ import ./calibrate { EntryLimit, TooLong, calibrate }
 import ./instrument { Rounding }
 import ./measurements { Measurement }
 import ./report
+import ./search { Beam }
 
 const exit_no_table = 1
 const exit_bad_input = 2
@@ -17,11 +18,15 @@ data Options {
   // CSV with the columns reading, lowest and highest (default: standard input)
   file: cli.FileOrDash?,
   max_entries: EntryLimit,  // how many entries the instrument has room for
-  rounding: Rounding,       // how the instrument rounds between entries
+  rounding: Rounding,  // how the instrument rounds between entries
+  beam: Beam?,  // the most corners to try for each entry (default: by the number of readings)
 }
 
 Options is cli.Cli {
-  file as "FILE", max_entries as "-n --max-entries N", rounding as "-r --rounding"
+  file as "FILE",
+  max_entries as "-n --max-entries N",
+  rounding as "-r --rounding",
+  beam as "--beam N"
 }
 
 type NotText {}
@@ -42,14 +47,14 @@ fn complain(exit_code: u8, message: Str) -> u8 {
 fn main() -> u8 {
   options = cli.read<Options>("caltable") catch e { return cli.report(e) }
   given = read_measurements(options.file) catch e { return complain(exit_bad_input, "{e}") }
-  lookup = calibrate(given, options.rounding, options.max_entries) catch e {
+  found = calibrate(given, options.rounding, options.max_entries, options.beam) catch e {
     return complain(exit_no_table, match e {
       Conflict(conflict) => report.conflict(conflict)
       TooLong(refusal) => report.too_long(refusal, options.max_entries)
     })
   }
 
-  io.write_stdout(report.table_section(lookup, options.max_entries)) catch e {
+  io.write_stdout(report.table_section(found, options.max_entries)) catch e {
     return complain(exit_output_lost, "the output is incomplete: {e}")
   }
 

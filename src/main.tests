@@ -43,6 +43,21 @@ test "prints no table when none meets the tolerances" with scenarios {
   })
 }
 
+test "a thinned search says no more than it knows" with scenarios {
+  line = header + "0,0,90\n1,110,110\n2,210,210\n"
+  with_tool(() => {
+    expect run_command("-n 3 -r down --beam 4", input: line).stdout
+      .contains("A larger --beam may find a shorter table. None has fewer than 2 entries.\n")
+    expect run_command("-n 2 -r down --beam 4", input: line) == refusal(
+      1,
+      "no table was found that fits in 2 entries: the shortest found has 3, but a larger --beam may do better",
+    )
+    expect run_command("-n 1 -r down --beam 4", input: line)
+      == refusal(1, "no table fits in 1 entry: these tolerances need 2 to 3")
+    expect run_command("-n 2 -r down", input: line).stdout.contains("No shorter table exists.\n")
+  })
+}
+
 test "bad input and bad options exit with 2" with scenarios {
   with_tool(() => {
     expect run_command("x -n 4 -r up") == refusal(2, "\"x\": no such file or folder")

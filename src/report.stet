@@ -1,8 +1,8 @@
 // The words and columns that the user reads.
 import unicode
 import ./bands { Conflict }
-import ./calibrate { TooLong }
-import ./instrument { Rounding, Table }
+import ./calibrate { Calibration, TooLong }
+import ./instrument { Rounding }
 import ./measurements { Measurement }
 
 table rounding_words(rounding: Rounding) -> Str {
@@ -25,12 +25,19 @@ fn columns(headings: [Text], rows: [List<Text>]) -> Text {
   aligned.lines().map(line => "  {line}\n").join("")
 }
 
-pub fn table_section(lookup: Table, max_entries: Int) -> Text {
+pub fn table_section(found: Calibration, max_entries: Int) -> Text {
+  lookup = found.lookup
+  verdict = if found.lower_bound >= lookup.entries.size {
+    "No shorter table exists."
+  } else {
+    "A larger --beam may find a shorter table. None has fewer than {found.lower_bound} entries."
+  }
+
   rows = lookup.entries.map(entry => ["{entry.reading}", "{entry.output}"].list())
   "Table: {entry_words(lookup.entries.size)} (room for {max_entries}), "
     + "{rounding_words(lookup.rounding)}\n"
     + columns(["reading", "output"], rows)
-    + "No shorter table exists.\n"
+    + "{verdict}\n"
 }
 
 pub fn conflict(found: Conflict) -> Text {
@@ -44,5 +51,13 @@ pub fn conflict(found: Conflict) -> Text {
 }
 
 pub fn too_long(refusal: TooLong, max_entries: Int) -> Text {
-  "no table fits in {entry_words(max_entries)}: these tolerances need {refusal.entry_count}"
+  room = entry_words(max_entries)
+  if refusal.lower_bound >= refusal.entry_count {
+    "no table fits in {room}: these tolerances need {refusal.entry_count}"
+  } else if refusal.lower_bound > max_entries {
+    "no table fits in {room}: these tolerances need {refusal.lower_bound} to {refusal.entry_count}"
+  } else {
+    "no table was found that fits in {room}: the shortest found has {refusal.entry_count}, "
+      + "but a larger --beam may do better"
+  }
 }

@@ -3,7 +3,13 @@
 import ./cone { Cone }
 import ./instrument { Entry, Rounding, interpolate }
 import ./measurements { Measurement }
-import ./spans { Span, SpanSet }
+import ./spans { Span, SpanSet, spaced_rank }
+
+// The most corners that a round opens a cone at. That's at least both ends of two bands.
+pub type Beam = Int where it >= 4
+
+// No chain through the same bands has fewer than `lower_bound` entries.
+pub data Chain { entries: List<Entry>, lower_bound: Int }
 
 // A whole-number output in the band with this index.
 data Corner { band: Size, entry: Entry }
@@ -15,18 +21,27 @@ data Arrivals { band: Size, outputs: SpanSet }
 type Search {
   bands: [Measurement],
   rounding: Rounding,
+  beam: Beam,
   reached_earlier: List<SpanSet>,
   reached_now: List<SpanSet>,
   touched_bands: List<Size> = [],
 }
 
-// Returns a chain with the fewest corners. `bands` has to come from `bands.tighten`, so that each
-// round gets at least one band further.
-pub fn find_chain(bands: [Measurement], rounding: Rounding) -> List<Entry> {
+// A search takes about `beam * band_count` steps, so this keeps it to a second or so for all but
+// the largest inputs.
+pub fn default_beam(band_count: Int) -> Beam {
+  require band_count > 0
+
+  ((1 << 25) / band_count).clamp(64, 1 << 16)
+}
+
+// Returns a short chain, which is the shortest if no round has more corners than the beam. `bands`
+// has to come from `bands.tighten`, so that each round gets at least one band further.
+pub fn find_chain(bands: [Measurement], rounding: Rounding, beam: Beam) -> Chain {
   require bands.size > 0
 
   empty = List.filled(bands.size, SpanSet())
-  var search = Search { bands, rounding, reached_earlier: empty, reached_now: empty }
+  var search = Search { bands, rounding, beam, reached_earlier: empty, reached_now: empty }
   search.reach(0, Span { low: bands[0].lowest, high: bands[0].highest })
 
   var rounds = List<List<Arrivals>>()
@@ -37,7 +52,10 @@ pub fn find_chain(bands: [Measurement], rounding: Rounding) -> List<Entry> {
     rounds.push(frontier)
   }
 
-  search.trace_back(rounds)
+  // Up to the first round that was thinned, every chain was tried, and none reached the end.
+  thinned = rounds.find_where(frontier => not search.fits_beam(frontier))
+  entries = search.trace_back(rounds)
+  Chain { entries, lower_bound: if thinned is some(round) { round + 2 } else { entries.size } }
 }
 
 fn Search.reach(edit self, band: Size, outputs: Span) {
@@ -57,11 +75,26 @@ fn Search.end_round(edit self) -> List<Arrivals> {
   frontier
 }
 
+fn Search.fits_beam(self, frontier: [Arrivals]) -> Bool {
+  frontier.sum(arrivals => i128(arrivals.outputs.size())) <= @beam
+}
+
+// Returns the corners to go on from. If there are too many, it spreads the beam over the bands and
+// over each one's outputs. It keeps the furthest band, so that the search advances, and each band's
+// extremes, since a segment that starts on the edge of what was reached tends to go furthest.
 fn Search.starts(self, frontier: [Arrivals]) -> List<Corner> {
+  (band_count, per_band) = if @fits_beam(frontier) {
+    (frontier.size, Int(@beam))
+  } else {
+    kept = min(frontier.size, @beam / 2)
+    (kept, @beam / kept)
+  }
+
   var corners = List<Corner>()
-  for arrivals in frontier {
+  for step in 0..band_count {
+    arrivals = frontier[spaced_rank(step, band_count, frontier.size)]
     reading = @bands[arrivals.band].reading
-    for output in arrivals.outputs.spread(Int.max_value()) {
+    for output in arrivals.outputs.spread(per_band) {
       corners.push(Corner { band: arrivals.band, entry: Entry { reading, output } })
     }
   }

@@ -9,17 +9,38 @@ test "finds a good table with the fewest entries" (steps: Steps, rounding: Round
     return
   }
 
-  entries = find_chain(tighten(given), rounding)
-  expect model.is_good_table(given, entries, rounding)
-  expect entries.size == fewest
+  chain = find_chain(tighten(given), rounding, 1000)
+  expect model.is_good_table(given, chain.entries, rounding)
+  expect chain.entries.size == fewest and chain.lower_bound == fewest
+}
+
+type NarrowBeam = Int where 4 <= it <= 8
+
+test "a narrow beam still finds a good table, and its lower bound is true" (
+  steps: Steps,
+  rounding: Rounding,
+  beam: NarrowBeam,
+) {
+  given = walk(steps).map(one => measured(one.reading, one.lowest, 2 * one.highest - one.lowest))
+  fewest = model.fewest_entries(given, rounding) else return
+  chain = find_chain(tighten(given), rounding, beam)
+  expect model.is_good_table(given, chain.entries, rounding)
+  expect chain.lower_bound <= fewest <= chain.entries.size
+}
+
+test "a beam that misses the only straight line doesn't rule it out" {
+  bands = [measured(0, 0, 90), measured(1, 110, 110), measured(2, 210, 210)]
+  narrow = find_chain(bands, :down, 4)
+  expect narrow.entries.size == 3 and narrow.lower_bound == 2
+  expect find_chain(bands, :down, 91).entries.size == 2
 }
 
 test "the rounding can decide how many entries it takes" {
   bands = [measured(0, 0, 0), measured(1, 0, 0), measured(2, 1, 1)]
-  expect find_chain(bands, :down).size == 2
-  expect find_chain(bands, each(:nearest, :up)).size == 3
+  expect find_chain(bands, :down, 4).entries.size == 2
+  expect find_chain(bands, each(:nearest, :up), 4).entries.size == 3
 }
 
 test "one reading takes one entry" {
-  expect find_chain([measured(7, 3, 3)], :down) == [Entry { reading: 7, output: 3 }]
+  expect find_chain([measured(7, 3, 3)], :down, 4).entries == [Entry { reading: 7, output: 3 }]
 }

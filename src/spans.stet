@@ -50,6 +50,13 @@ pub fn SpanSet.without(self, other: SpanSet) -> SpanSet {
   SpanSet { spans }
 }
 
+// Returns the position of pick number `step`, when `count` picks are spaced over `size` items.
+pub fn spaced_rank(step: Int, count: Int, size: Int) -> Int {
+  require 0 <= step < count <= size and (count >= 2 or count == size)
+
+  if count == size { step } else { Int(i128(step) * (size - 1) / (count - 1)) }
+}
+
 // Returns `count` outputs that are evenly spaced through the set, with its lowest and its highest.
 // If the set has no more than that, it returns them all.
 pub fn SpanSet.spread(self, count: Int) -> List<Value> {
@@ -59,7 +66,7 @@ pub fn SpanSet.spread(self, count: Int) -> List<Value> {
   wanted = min(count, size)
   var outputs = List<Value>(), at = 0, passed = 0
   for step in 0..wanted {
-    rank = if wanted == size { step } else { Int(i128(step) * (size - 1) / (wanted - 1)) }
+    rank = spaced_rank(step, wanted, size)
     while rank - passed >= @spans[at].size() {
       passed += @spans[at].size()
       at += 1
