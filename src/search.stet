@@ -1,9 +1,9 @@
 // A breadth-first search for a short chain. Each round adds one segment: it opens a cone at each
 // corner that the round before was the first to reach, and collects the corners where those end.
 import ./cone { Cone }
-import ./instrument { Entry, Rounding, interpolate }
+import ./instrument { Entry, Rounding, Value, interpolate }
 import ./measurements { Measurement }
-import ./spans { Span, SpanSet, spaced_rank }
+import ./spans { Pile, Span, SpanSet, spaced_rank }
 
 // The most corners that a round opens a cone at. That's at least both ends of two bands.
 pub type Beam = Int where it >= 4
@@ -17,13 +17,13 @@ data Corner { band: Size, entry: Entry }
 // The outputs in one band that a round was the first to reach.
 data Arrivals { band: Size, outputs: SpanSet }
 
-// Both lists have a set for each band.
+// The two `reached` lists have an item for each band.
 type Search {
   bands: [Measurement],
   rounding: Rounding,
   beam: Beam,
   reached_earlier: List<SpanSet>,
-  reached_now: List<SpanSet>,
+  reached_now: List<Pile>,
   touched_bands: List<Size> = [],
 }
 
@@ -40,12 +40,13 @@ pub fn default_beam(band_count: Int) -> Beam {
 pub fn find_chain(bands: [Measurement], rounding: Rounding, beam: Beam) -> Chain {
   require bands.size > 0
 
-  empty = List.filled(bands.size, SpanSet())
-  var search = Search { bands, rounding, beam, reached_earlier: empty, reached_now: empty }
+  reached_earlier = List.filled(bands.size, SpanSet())
+  reached_now = List.filled(bands.size, Pile())
+  var search = Search { bands, rounding, beam, reached_earlier, reached_now }
   search.reach(0, Span { low: bands[0].lowest, high: bands[0].highest })
 
   var rounds = List<List<Arrivals>>()
-  while search.reached_now[bands.size - 1].spans.is_empty() {
+  while search.reached_now[bands.size - 1].is_empty() {
     frontier = search.end_round()
     if frontier.is_empty() { panic("a tightened band always leads on to the next") }
     for start in search.starts(frontier) { search.open_cone(start) }
@@ -54,12 +55,13 @@ pub fn find_chain(bands: [Measurement], rounding: Rounding, beam: Beam) -> Chain
 
   // Up to the first round that was thinned, every chain was tried, and none reached the end.
   thinned = rounds.find_where(frontier => not search.fits_beam(frontier))
-  entries = search.trace_back(rounds)
+  end = search.reached_now[bands.size - 1].take_set().spans[0].low
+  entries = search.trace_back(rounds, end)
   Chain { entries, lower_bound: if thinned is some(round) { round + 2 } else { entries.size } }
 }
 
 fn Search.reach(edit self, band: Size, outputs: Span) {
-  if @reached_now[band].spans.is_empty() { @touched_bands.push(band) }
+  if @reached_now[band].is_empty() { @touched_bands.push(band) }
   @reached_now[band].add(outputs)
 }
 
@@ -67,9 +69,10 @@ fn Search.reach(edit self, band: Size, outputs: Span) {
 fn Search.end_round(edit self) -> List<Arrivals> {
   var frontier = List<Arrivals>()
   for band in replace(edit @touched_bands, []).sorted() {
-    outputs = replace(edit @reached_now[band], SpanSet()).without(@reached_earlier[band])
-    for span in outputs.spans { @reached_earlier[band].add(span) }
-    if not outputs.spans.is_empty() { frontier.push(Arrivals { band, outputs }) }
+    outputs = @reached_now[band].take_set().without(@reached_earlier[band])
+    if outputs.spans.is_empty() { continue }
+    @reached_earlier[band] = @reached_earlier[band].union(outputs)
+    frontier.push(Arrivals { band, outputs })
   }
 
   frontier
@@ -112,9 +115,9 @@ fn Search.open_cone(edit self, start: Corner) {
 }
 
 // Finds each corner's predecessor again. Storing them would split the runs into single outputs.
-fn Search.trace_back(self, rounds: [List<Arrivals>]) -> List<Entry> {
+fn Search.trace_back(self, rounds: [List<Arrivals>], last_output: Value) -> List<Entry> {
   last = @bands.size - 1
-  end = Entry { reading: @bands[last].reading, output: @reached_now[last].spans[0].low }
+  end = Entry { reading: @bands[last].reading, output: last_output }
   var corner = Corner { band: last, entry: end }, entries: List<Entry> = [end]
   for frontier in reverse rounds {
     starts = @starts(frontier)

@@ -13,25 +13,23 @@ pub fn SpanSet.new() -> SpanSet { SpanSet { spans: [] } }
 
 pub fn SpanSet.size(self) -> Int { @spans.sum(span => span.size()) }
 
-pub fn SpanSet.add(edit self, span: Span) {
-  first = @spans.partition_point(kept => kept.high + 1 < span.low)
-  var end = first, merged = span
-  while end < @spans.size and @spans[end].low <= span.high + 1 {
-    merged = Span {
-      low: min(merged.low, @spans[end].low),
-      high: max(merged.high, @spans[end].high),
-    }
+// Takes spans in any order, which may overlap.
+pub fn SpanSet.of(take spans: List<Span>) -> SpanSet {
+  spans.sort_by_int(span => span.low)
+  var merged = List<Span>()
+  for span in spans { push_or_join(edit merged, span) }
+  SpanSet { spans: merged }
+}
 
-    end += 1
-  }
-
-  if end == first {
-    @spans.insert(first, merged)
+fn push_or_join(edit spans: List<Span>, span: Span) {
+  if spans.last() is some(last) and span.low <= last.high + 1 and last.low <= span.high + 1 {
+    spans[spans.size - 1] = Span { low: min(last.low, span.low), high: max(last.high, span.high) }
   } else {
-    @spans[first] = merged
-    @spans.remove_range(first + 1, end)
+    spans.push(span)
   }
 }
+
+pub fn SpanSet.union(self, other: SpanSet) -> SpanSet { SpanSet.of(@spans + other.spans) }
 
 pub fn SpanSet.without(self, other: SpanSet) -> SpanSet {
   var spans = List<Span>()
@@ -77,3 +75,22 @@ pub fn SpanSet.spread(self, count: Int) -> List<Value> {
 
   outputs
 }
+
+// Collects spans for a set. It only sorts them when their number has doubled, since inserting each
+// in its place takes quadratic time when they're far apart.
+pub type Pile { spans: List<Span>, sorted_size: Size }
+
+pub fn Pile.new() -> Pile { Pile { spans: [], sorted_size: 0 } }
+
+pub fn Pile.is_empty(self) -> Bool { @spans.is_empty() }
+
+pub fn Pile.add(edit self, span: Span) {
+  push_or_join(edit @spans, span)
+  if @spans.size > 2 * @sorted_size + 8 {
+    @spans = @take_set().spans
+    @sorted_size = @spans.size
+  }
+}
+
+// Leaves the pile empty.
+pub fn Pile.take_set(edit self) -> SpanSet { SpanSet.of(replace(edit self, Pile()).spans) }

@@ -4,9 +4,9 @@ type Place = Int where 0 <= it <= 30
 type Length = Int where 0 <= it <= 5
 
 fn set_of(runs: [(Place, Length)]) -> SpanSet {
-  var set = SpanSet()
-  for (low, length) in runs { set.add(Span { low, high: low + length }) }
-  set
+  var pile = Pile()
+  for (low, length) in runs { pile.add(Span { low, high: low + length }) }
+  pile.take_set()
 }
 
 fn is_in(runs: [(Place, Length)], output: Int) -> Bool {
@@ -24,6 +24,7 @@ test "agrees with a plain list of outputs" (
 
   set = set_of(added).without(set_of(removed))
   expect set.spread(100) == expected
+  expect set.union(set_of(removed)) == set_of(added + removed)
   expect set.size() == expected.size
   for i in 1..set.spans.size { expect set.spans[i - 1].high + 1 < set.spans[i].low }
 }
@@ -31,7 +32,12 @@ test "agrees with a plain list of outputs" (
 test "a spread keeps both ends, and skips the gaps" {
   expect set_of([(0, 3), (20, 4)]).spread(3) == [0, 20, 24]
 
-  var widest = SpanSet()
-  widest.add(Span { low: -max_value, high: max_value })
+  widest = SpanSet.of([Span { low: -max_value, high: max_value }])
   expect widest.spread(3) == [-max_value, 0, max_value]
+}
+
+test "a pile takes many separate spans, highest first" {
+  var pile = Pile()
+  for at in reverse 0..200_000 { pile.add(Span { low: 3 * at, high: 3 * at + 1 }) }
+  expect pile.take_set().size() == 400_000
 }
