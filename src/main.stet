@@ -5,6 +5,7 @@ import system
 import ./bands { Conflict }
 import ./calibrate { EntryLimit, TooLong, calibrate }
 import ./instrument { Rounding }
+import ./margins
 import ./measurements { Measurement }
 import ./report
 import ./search { Beam }
@@ -13,12 +14,15 @@ const exit_no_table = 1
 const exit_bad_input = 2
 const exit_output_lost = 3
 
+type MarginCount = Int where it >= 1
+
 // Prints a short lookup table whose output is inside every measured tolerance, and never falls.
 data Options {
   // CSV with the columns reading, lowest and highest (default: standard input)
   file: cli.FileOrDash?,
   max_entries: EntryLimit,  // how many entries the instrument has room for
   rounding: Rounding,  // how the instrument rounds between entries
+  margin_count: MarginCount = 5,  // how many of the tightest margins to show
   beam: Beam?,  // the most corners to try for each entry (default: by the number of readings)
 }
 
@@ -26,6 +30,7 @@ Options is cli.Cli {
   file as "FILE",
   max_entries as "-n --max-entries N",
   rounding as "-r --rounding",
+  margin_count as "--margins N",
   beam as "--beam N"
 }
 
@@ -54,7 +59,12 @@ fn main() -> u8 {
     })
   }
 
-  io.write_stdout(report.table_section(found, options.max_entries)) catch e {
+  sections = [
+    report.table_section(found, options.max_entries),
+    report.margins_section(margins.tightest(found.lookup, given, options.margin_count)),
+  ]
+
+  io.write_stdout(sections.join("\n")) catch e {
     return complain(exit_output_lost, "the output is incomplete: {e}")
   }
 

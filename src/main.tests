@@ -21,10 +21,20 @@ test "prints the table for a file or for standard input" with scenarios {
            40      80
     No shorter table exists.
 
+    Tightest margins
+      reading  lowest  output  highest  margin
+            0       0       0        0       0
+           20      20      20       20       0
+           40      80      80       80       0
+           10       9      10       11       1
+           30      48      50       52       2
+
     """
   with_tool(() => {
     expect run_command("knee.csv -n 4 -r down") == CommandResult { stdout: expected }
     expect run_command("-n 4 -r down", input: knee) == CommandResult { stdout: expected }
+    expect run_command("knee.csv -n 4 -r down --margins 3").stdout.lines().size
+      == expected.lines().size - 2
   })
 }
 

@@ -3,6 +3,7 @@ import unicode
 import ./bands { Conflict }
 import ./calibrate { Calibration, TooLong }
 import ./instrument { Rounding }
+import ./margins { Outcome }
 import ./measurements { Measurement }
 
 table rounding_words(rounding: Rounding) -> Str {
@@ -38,6 +39,15 @@ pub fn table_section(found: Calibration, max_entries: Int) -> Text {
     + "{rounding_words(lookup.rounding)}\n"
     + columns(["reading", "output"], rows)
     + "{verdict}\n"
+}
+
+pub fn margins_section(outcomes: [Outcome]) -> Text {
+  rows = outcomes.map(outcome => {
+    one = outcome.measurement
+    [one.reading, one.lowest, outcome.output, one.highest, outcome.margin()].map(cell => "{cell}")
+  })
+
+  "Tightest margins\n" + columns(["reading", "lowest", "output", "highest", "margin"], rows)
 }
 
 pub fn conflict(found: Conflict) -> Text {
