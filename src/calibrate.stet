@@ -1,5 +1,6 @@
 // The search proposes a chain. This module decides whether it may be given out.
 import ./bands
+import ./centering
 import ./instrument { Rounding, Table }
 import ./measurements { Measurement }
 import ./search { Beam }
@@ -46,8 +47,9 @@ pub fn calibrate(
   claim if succeeds { is_acceptable(result.lookup, measurements) }
 
   tightened = bands.tighten(measurements)
-  chain = search.find_chain(tightened, rounding, beam else search.default_beam(tightened.size))
-  entries = chain.entries
+  chosen_beam = beam else search.default_beam(tightened.size)
+  chain = search.find_chain(tightened, rounding, chosen_beam)
+  entries = centering.center(chain.entries, measurements, rounding, chosen_beam)
   lower_bound = chain.lower_bound
   if entries.size > max_entries { fail TooLong { entry_count: entries.size, lower_bound } }
 

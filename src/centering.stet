@@ -1,0 +1,56 @@
+// The search is content with outputs on the very edge of a tolerance. This looks for a chain that's
+// no longer and has more room to spare, by searching again with the tolerances made narrower.
+import ./bands
+import ./instrument { Entry, Rounding }
+import ./measurements { Measurement }
+import ./search { Beam }
+
+fn half_width(one: Measurement) -> Int { (one.highest - one.lowest) / 2 }
+
+// Takes `margin` off both ends of the interval. One that's too narrow for that keeps its middle.
+fn narrowed(one: Measurement, margin: Int) -> Measurement {
+  require margin >= 0
+  claim result.reading == one.reading
+  claim one.lowest <= result.lowest and result.highest <= one.highest
+
+  cut = min(margin, half_width(one))
+  Measurement { ..one, lowest: one.lowest + cut, highest: one.highest - cut }
+}
+
+fn chain_with_margin(
+  measurements: [Measurement],
+  margin: Int,
+  rounding: Rounding,
+  beam: Beam,
+) -> List<Entry>? {
+  tightened = bands.tighten(
+    measurements.map(one => narrowed(one, margin))
+  ) catch bands.Conflict(_) {
+    return none
+  }
+
+  search.find_chain(tightened, rounding, beam).entries
+}
+
+// Bisects for the largest margin. Each step is a whole search, so it stops within 1% of that.
+pub fn center(
+  take entries: List<Entry>,
+  measurements: [Measurement],
+  rounding: Rounding,
+  beam: Beam,
+) -> List<Entry> {
+  widest = measurements.map(half_width).max() else panic("a chain has measurements")
+  var best = entries, achieved = 0, ceiling = widest
+  while ceiling - achieved > achieved / 100 {
+    margin = achieved + (ceiling - achieved).ceil_div(2)
+    if chain_with_margin(measurements, margin, rounding, beam) is some(chain)
+        and chain.size <= best.size {
+      best = chain
+      achieved = margin
+    } else {
+      ceiling = margin - 1
+    }
+  }
+
+  best
+}
