@@ -1,0 +1,164 @@
+// Three measurements that no single segment can meet, so that every table bends between them.
+import ./instrument { Entry, Rounding, Value, gives, is_segment }
+import ./measurements { Measurement }
+import ./spans { Span }
+
+// Says that the segment's line, rounded, is inside the measurement's interval.
+spec fn meets(from: Entry, to: Entry, rounding: Rounding, one: Measurement) -> Bool {
+  any output: Int {
+    gives(from, to, rounding, one.reading, output) and one.lowest <= output <= one.highest
+  }
+}
+
+// Bounds the output at `reading` of any segment that meets both `left` and `right`. Rounding lets
+// the line itself stray by less than one step, and the bounds allow for that under every rounding.
+fn outputs_between(left: Measurement, right: Measurement, reading: Value) -> Span {
+  require left.reading < reading < right.reading
+  claim every from: Entry, to: Entry, rounding: Rounding, output: Int {
+    if is_segment(from, to)
+        and meets(from, to, rounding, left)
+        and meets(from, to, rounding, right)
+        and gives(from, to, rounding, reading, output) {
+      result.low <= output <= result.high
+    }
+  }
+
+  before = i128(reading - left.reading)
+  after = i128(right.reading - reading)
+  run = before + after
+  low = (left.lowest * after + right.lowest * before).floor_div(run)
+  high = (left.highest * after + right.highest * before + run - 1).floor_div(run)
+  prove every from: Entry, to: Entry, rounding: Rounding, output: Int, at_left: Int, at_right: Int {
+    if is_segment(from, to)
+        and gives(from, to, rounding, left.reading, at_left)
+        and gives(from, to, rounding, reading, output)
+        and gives(from, to, rounding, right.reading, at_right)
+        and left.lowest <= at_left <= left.highest
+        and right.lowest <= at_right <= right.highest {
+      low <= output <= high
+    }
+  } by {
+    stays_near_chord(
+      from, to, rounding, left.reading, at_left, reading, output, right.reading, at_right,
+    )
+  }
+
+  Span { low: Int(low), high: Int(high) }
+}
+
+// A rounded line's middle output is less than a step from the chord between its outer two.
+proof fn stays_near_chord(
+  from: Entry,
+  to: Entry,
+  rounding: Rounding,
+  left: Int,
+  at_left: Int,
+  middle: Int,
+  at_middle: Int,
+  right: Int,
+  at_right: Int,
+) {
+  require is_segment(from, to) and left < middle < right
+  require gives(from, to, rounding, left, at_left)
+    and gives(from, to, rounding, middle, at_middle)
+    and gives(from, to, rounding, right, at_right)
+  claim (at_middle - 1) * (right - left)
+    < at_left * (right - middle) + at_right * (middle - left)
+    < (at_middle + 1) * (right - left)
+
+  spec run = to.reading - from.reading
+  spec climb = to.output - from.output
+  spec left_error = climb * (left - from.reading) - (at_left - from.output) * run
+  spec middle_error = climb * (middle - from.reading) - (at_middle - from.output) * run
+  spec right_error = climb * (right - from.reading) - (at_right - from.output) * run
+  spec gap = at_left * (right - middle) + at_right * (middle - left) - at_middle * (right - left)
+  prove -run < middle_error - left_error < run and -run < middle_error - right_error < run
+  prove gap * run
+    == (middle_error - left_error) * (right - middle)
+      + (middle_error - right_error) * (middle - left)
+  average_is_bounded(
+    gap,
+    run,
+    middle_error - left_error,
+    right - middle,
+    middle_error - right_error,
+    middle - left,
+  )
+}
+
+proof fn average_is_bounded(gap: Int, bound: Int, a: Int, a_weight: Int, b: Int, b_weight: Int) {
+  require -bound < a < bound and -bound < b < bound and a_weight > 0 and b_weight > 0
+  require gap * bound == a * a_weight + b * b_weight
+  claim -(a_weight + b_weight) < gap < a_weight + b_weight
+}
+
+// A segment that meets `left` and `right` gives an output in `straight` at the middle reading.
+pub type Obstacle {
+  pub readonly left: Measurement,
+  pub readonly middle: Measurement,
+  pub readonly right: Measurement,
+  pub readonly straight: Span,
+}
+  claim @left.reading < @middle.reading < @right.reading
+  claim @middle.lowest > @straight.high or @middle.highest < @straight.low
+  claim @straight == outputs_between(@left, @right, @middle.reading)
+
+fn Obstacle.of(left: Measurement, middle: Measurement, right: Measurement) -> Obstacle? {
+  if not (left.reading < middle.reading < right.reading) { return none }
+  straight = outputs_between(left, right, middle.reading)
+  if middle.lowest <= straight.high and middle.highest >= straight.low { return none }
+  Obstacle { left, middle, right, straight }
+}
+
+pub proof fn no_segment_passes(found: Obstacle, from: Entry, to: Entry, rounding: Rounding) {
+  require is_segment(from, to)
+  claim not (meets(from, to, rounding, found.left)
+    and meets(from, to, rounding, found.middle)
+    and meets(from, to, rounding, found.right))
+}
+
+// How far the middle measurement is from any straight segment.
+fn Obstacle.shortfall(self) -> Int {
+  max(@middle.lowest - @straight.high, @straight.low - @middle.highest)
+}
+
+// Returns the measurements on the lower convex hull of the points (reading, height).
+fn lower_hull(ordered: [Measurement], height: fn(Measurement) -> Int) -> List<Measurement> {
+  var hull = List<Measurement>()
+  for next in ordered {
+    if hull.last() is some(last) and last.reading == next.reading {
+      if height(last) <= height(next) { continue }
+      _ = hull.pop()
+    }
+
+    while hull.size >= 2 {
+      first = hull[hull.size - 2]
+      second = hull[hull.size - 1]
+      to_second = i128(height(second) - height(first)) * (next.reading - first.reading)
+      to_next = i128(height(next) - height(first)) * (second.reading - first.reading)
+      if to_second < to_next { break }
+      _ = hull.pop()
+    }
+
+    hull.push(next)
+  }
+
+  hull
+}
+
+// Returns the obstacle with the largest shortfall among measurements that are in order of their
+// readings. The outer two that restrict a middle one most are neighbors on the hull of the
+// intervals' tops, or on that of their bottoms.
+pub fn find(ordered: [Measurement]) -> Obstacle? {
+  var worst: Obstacle? = none
+  for hull in [lower_hull(ordered, one => one.highest), lower_hull(ordered, one => -one.lowest)] {
+    for middle in ordered {
+      next = hull.partition_point(one => one.reading < middle.reading)
+      if next == 0 { continue }
+      found = Obstacle.of(hull[next - 1], middle, hull[next]) else continue
+      if found.shortfall() > (worst?.shortfall() else 0) { worst = found }
+    }
+  }
+
+  worst
+}
