@@ -1,5 +1,6 @@
 // The search proposes a chain. This module decides whether it may be given out.
 import ./bands
+import ./bends
 import ./centering
 import ./instrument { Rounding, Table }
 import ./measurements { Measurement }
@@ -49,7 +50,8 @@ pub fn calibrate(
   tightened = bands.tighten(measurements)
   chosen_beam = beam else search.default_beam(tightened.size)
   chain = search.find_chain(tightened, rounding, chosen_beam)
-  entries = centering.center(chain.entries, measurements, rounding, chosen_beam)
+  centered = centering.center(chain.entries, measurements, rounding, chosen_beam)
+  entries = bends.drop_needless(centered, tightened, rounding)
   lower_bound = chain.lower_bound
   if entries.size > max_entries { fail TooLong { entry_count: entries.size, lower_bound } }
 

@@ -3,6 +3,7 @@ import cli
 import io
 import system
 import ./bands { Conflict }
+import ./bends
 import ./calibrate { EntryLimit, TooLong, calibrate }
 import ./instrument { Rounding }
 import ./margins
@@ -62,6 +63,7 @@ fn main() -> u8 {
   sections = [
     report.table_section(found, options.max_entries),
     report.margins_section(margins.tightest(found.lookup, given, options.margin_count)),
+    report.bends_section(bends.explain(found.lookup, given)),
   ]
 
   io.write_stdout(sections.join("\n")) catch e {

@@ -29,12 +29,31 @@ test "prints the table for a file or for standard input" with scenarios {
            10       9      10       11       1
            30      48      50       52       2
 
+    Bends
+      At 20: reading 20 needs 20 to 20, but
+        any segment through reading 0 (0 to 0) and reading 40 (80 to 80) gives at least 40.
+
     """
   with_tool(() => {
     expect run_command("knee.csv -n 4 -r down") == CommandResult { stdout: expected }
     expect run_command("-n 4 -r down", input: knee) == CommandResult { stdout: expected }
     expect run_command("knee.csv -n 4 -r down --margins 3").stdout.lines().size
       == expected.lines().size - 2
+  })
+}
+
+test "words an arch, a bend that rounding forces, and no bend" with scenarios {
+  with_tool(() => {
+    expect run_command("-n 3 -r up", input: header + "0,0,1\n1,8,9\n2,9,10\n").stdout.ends_with(
+      "any segment through reading 0 (0 to 1) and reading 2 (9 to 10) gives at most 6.\n"
+    )
+
+    step = header + "0,0,0\n1,0,0\n2,1,1\n"
+    expect run_command("-n 3 -r up", input: step).stdout
+      .ends_with("At 1: reading 1 needs 0 to 0, but\n    without this entry the table gives 1.\n")
+    expect run_command("-n 3 -r down", input: step).stdout.ends_with("Bends\n  None.\n")
+    expect run_command("-n 1 -r down", input: header + "5,1,3\n").stdout
+      .ends_with("Bends\n  None.\n")
   })
 }
 

@@ -1,6 +1,7 @@
 // The words and columns that the user reads.
 import unicode
 import ./bands { Conflict }
+import ./bends { Bend }
 import ./calibrate { Calibration, TooLong }
 import ./instrument { Rounding }
 import ./margins { Outcome }
@@ -48,6 +49,29 @@ pub fn margins_section(outcomes: [Outcome]) -> Text {
   })
 
   "Tightest margins\n" + columns(["reading", "lowest", "output", "highest", "margin"], rows)
+}
+
+fn bend_lines(bend: Bend) -> Text {
+  (needed, alternative) = match bend.cause {
+    :obstacle(three) => {
+      limit = if three.middle.lowest > three.straight.high {
+        "at most {three.straight.high}"
+      } else {
+        "at least {three.straight.low}"
+      }
+
+      outer = "{measurement_words(three.left)} and {measurement_words(three.right)}"
+      (three.middle, "any segment through {outer} gives {limit}")
+    }
+    :miss(outcome) => (outcome.measurement, "without this entry the table gives {outcome.output}")
+  }
+
+  "  At {bend.entry.reading}: reading {needed.reading} needs {needed.lowest} to {needed.highest}, but\n"
+    + "    {alternative}.\n"
+}
+
+pub fn bends_section(found: [Bend]) -> Text {
+  "Bends\n" + if found.is_empty() { "  None.\n" } else { found.map(bend_lines).join("") }
 }
 
 pub fn conflict(found: Conflict) -> Text {

@@ -1,0 +1,41 @@
+import ./bands
+import ./calibrate { calibrate }
+import ./model
+import ./samples { Steps, measured, walk }
+
+test "each bend's measurements force it" (steps: Steps, rounding: Rounding, is_thinned: Bool) {
+  given = walk(steps).reversed()
+  beam = if is_thinned { 4 } else { 1000 }
+  lookup = calibrate(given, rounding, 99, beam).lookup catch bands.Conflict(_) { return }
+  entries = lookup.entries
+  found = explain(lookup, given)
+  expect found.size == max(entries.size - 2, 0)
+  for at, bend in found {
+    expect bend.entry == entries[at + 1]
+    match bend.cause {
+      :obstacle(three) => {
+        named = [three.left, three.middle, three.right]
+        expect named.all(one => given.has(one))
+        expect three.left.reading < bend.entry.reading < three.right.reading
+        expect model.fewest_entries(named, rounding) == 3
+      }
+      :miss(outcome) => {
+        one = outcome.measurement
+        expect given.has(one) and outcome.margin() < 0
+        expect not model.segment_fits([one], entries[at], entries[at + 2], rounding)
+      }
+    }
+  }
+}
+
+test "a corner that nothing forces is dropped" {
+  given = [
+    measured(0, 0, 0),
+    measured(1, 0, 9),
+    measured(2, 0, 9),
+    measured(3, 6, 6),
+    measured(4, 20, 20),
+  ]
+  entries = given.map(one => Entry { reading: one.reading, output: one.lowest })
+  expect drop_needless(entries, given, :down).map(entry => entry.reading) == [0, 3, 4]
+}
