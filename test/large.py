@@ -1,0 +1,75 @@
+#!/usr/bin/env python3
+# Runs the built program on large and awkward inputs, and checks each printed table with exact
+# arithmetic of its own.
+import bisect
+import math
+import os
+import random
+import subprocess
+
+TOP = 10**18
+
+
+def output_at(readings, outputs, rounding, reading):
+    at = bisect.bisect_left(readings, reading)
+    if readings[at] == reading:
+        return outputs[at]
+    run = readings[at] - readings[at - 1]
+    rise, left_over = divmod((outputs[at] - outputs[at - 1]) * (reading - readings[at - 1]), run)
+    goes_up = {"down": False, "nearest": 2 * left_over >= run, "up": left_over > 0}[rounding]
+    return outputs[at - 1] + rise + goes_up
+
+
+def check(name, rows, rounding, max_entries, *options):
+    random.shuffle(rows)
+    text = "reading,lowest,highest\n" + "".join("%d,%d,%d\n" % row for row in rows)
+    command = [os.environ["PROGRAM"], "-n", str(max_entries), "-r", rounding, *options]
+    run = subprocess.run(command, input=text, capture_output=True, text=True, timeout=120)
+    assert run.returncode == 0, (name, run.stderr)
+    table, margins, bends = (section.splitlines() for section in run.stdout.split("\n\n"))
+
+    readings, outputs = zip(*(map(int, line.split()) for line in table[2:-1]))
+    measured = {row[0] for row in rows}
+    assert len(readings) <= max_entries and measured.issuperset(readings), name
+    assert readings[0] == min(measured) and readings[-1] == max(measured), name
+    assert list(readings) == sorted(set(readings)) and list(outputs) == sorted(outputs), name
+
+    outcomes = []
+    for reading, lowest, highest in rows:
+        output = output_at(readings, outputs, rounding, reading)
+        assert lowest <= output <= highest, (name, reading)
+        outcomes.append([reading, lowest, output, highest, min(output - lowest, highest - output)])
+    outcomes.sort(key=lambda outcome: (outcome[4], outcome[0]))
+    assert [list(map(int, line.split())) for line in margins[2:]] == outcomes[:5], name
+    assert [int(line.split()[1][:-1]) for line in bends[1::2]] == list(readings[1:-1]), name
+
+
+def curve(count, start, span, tolerance):
+    rows = []
+    for at in range(count):
+        part = at / count
+        output = start + int(span * (part + 0.1 * part**2 + 0.02 * math.sin(9 * part)))
+        output += random.randint(-tolerance // 4, tolerance // 4)
+        rows.append((start + at * (span // count), output - tolerance, output + tolerance))
+    return rows
+
+
+def stairs(count):
+    rows, output = [], 0
+    for reading in range(count):
+        output += random.choice([0, 0, 23])
+        rows.append((reading, output - 2, output + 2))
+    return rows
+
+
+def fan(count):
+    """A single output next to a wide band splits what the cones reach into many runs."""
+    middle = [(reading, 0, TOP) for reading in range(2, count)]
+    return [(0, -10**15, 0), (1, 0, 0), *middle, (count, TOP, TOP)]
+
+
+random.seed(1)
+check("every reading of a 16-bit converter", curve(65536, 0, 10**6, 200), "nearest", 32)
+check("values near the bounds", curve(500, -TOP + 10**15, 17 * 10**17, 10**14), "up", 64, "--beam", "999")
+check("a bend at nearly every other reading", stairs(100_000), "down", 100_000)
+check("fanned cones", fan(40), "down", 3)
