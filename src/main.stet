@@ -51,6 +51,16 @@ fn complain(exit_code: u8, message: Str) -> u8 {
 }
 
 fn main() -> u8 {
+  // The only table that's shown is one that `calibrate` accepted, for the file's own measurements.
+  claim before io.write_stdout(_) { calibrate returned _ }
+  claim before report.table_section(shown, _) {
+    last calibrate returned accepted and identical(shown, accepted)
+  }
+
+  claim before calibrate(used, _, _, _) {
+    last read_measurements returned supplied and used == supplied
+  }
+
   options = cli.read<Options>("caltable") catch e { return cli.report(e) }
   given = read_measurements(options.file) catch e { return complain(exit_bad_input, "{e}") }
   found = calibrate(given, options.rounding, options.max_entries, options.beam) catch e {
