@@ -55,7 +55,11 @@ pub fn Cone.narrow(edit self, band: Measurement) {
 
   lower = @edge_below(band.reading, band.lowest)
   upper = @edge_below(band.reading, band.highest + 1)
+
+  // Of two lower edges, only the steeper one matters.
   proof edges_are_ordered(@from, @rounding, @lower, lower)
+
+  // Of two upper edges, only the shallower one does.
   proof edges_are_ordered(@from, @rounding, upper, @upper)
   if @lower.is_below(lower) { @lower = lower }
   if upper.is_below(@upper) { @upper = upper }

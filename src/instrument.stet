@@ -100,16 +100,6 @@ pub proof fn output_never_falls(lookup: Table, lower: Value, higher: Value) {
   prove lookup.output_at(lower) <= entries[i].output
   if i < j {
     prove entries[i].output <= entries[j - 1].output <= lookup.output_at(higher)
-  } else if i > 0 {
-    segment_never_falls(
-      entries[i - 1],
-      entries[i],
-      lookup.rounding,
-      lower,
-      lookup.output_at(lower),
-      higher,
-      lookup.output_at(higher),
-    )
   }
 }
 
@@ -118,19 +108,4 @@ proof fn chain_is_ordered(entries: [Entry]) {
   claim every j in 0..entries.size {
     every i in 0..j { is_segment(entries[i], entries[j]) }
   }
-}
-
-proof fn segment_never_falls(
-  from: Entry,
-  to: Entry,
-  rounding: Rounding,
-  lower: Int,
-  at_lower: Int,
-  higher: Int,
-  at_higher: Int,
-) {
-  require is_segment(from, to) and lower <= higher
-  require gives(from, to, rounding, lower, at_lower)
-    and gives(from, to, rounding, higher, at_higher)
-  claim at_lower <= at_higher
 }

@@ -71,25 +71,9 @@ proof fn stays_near_chord(
   spec left_error = climb * (left - from.reading) - (at_left - from.output) * run
   spec middle_error = climb * (middle - from.reading) - (at_middle - from.output) * run
   spec right_error = climb * (right - from.reading) - (at_right - from.output) * run
-  spec gap = at_left * (right - middle) + at_right * (middle - left) - at_middle * (right - left)
-  prove -run < middle_error - left_error < run and -run < middle_error - right_error < run
-  prove gap * run
-    == (middle_error - left_error) * (right - middle)
-      + (middle_error - right_error) * (middle - left)
-  average_is_bounded(
-    gap,
-    run,
-    middle_error - left_error,
-    right - middle,
-    middle_error - right_error,
-    middle - left,
-  )
-}
 
-proof fn average_is_bounded(gap: Int, bound: Int, a: Int, a_weight: Int, b: Int, b_weight: Int) {
-  require -bound < a < bound and -bound < b < bound and a_weight > 0 and b_weight > 0
-  require gap * bound == a * a_weight + b * b_weight
-  claim -(a_weight + b_weight) < gap < a_weight + b_weight
+  // Rounding errors all lie in one window that's a step wide, whichever way the instrument rounds.
+  prove -run < middle_error - left_error < run and -run < middle_error - right_error < run
 }
 
 // A segment that meets `left` and `right` gives an output in `straight` at the middle reading.
