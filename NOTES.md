@@ -16,3 +16,15 @@
 4. My tolerances are never widened. If no table is found, I'm told so and get none.
 5. I'm only told that no shorter table exists when that's true.
 6. The measurements that are said to force a bend really do.
+
+## Other rules
+- The table is the shortest that was found, even if the instrument has room for more entries.
+- In seeking room to spare, an interval that's too narrow for the margin being tried is held to its
+  middle, so one exact measurement doesn't leave the others on their edges.
+- Equal margins are listed by rising reading, and each repeat of a reading has its own row.
+- A bend is explained by the three measurements, between its neighboring entries, that are furthest
+  from any straight segment. If there are no such three, as when rounding or whole-number corners
+  force it, it's explained by the measurement that would be missed most without that entry.
+- One distinct reading gives a table of one entry. Input with no measurements is refused.
+- Other CSV columns, blank lines and spaces around a cell are ignored.
+- The default beam is 2^25 divided by the number of distinct readings, kept from 64 to 65,536.

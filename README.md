@@ -1,4 +1,84 @@
 # caltable
 
 Threads a chain of straight segments through measured tolerance intervals, and prints a short
-whole-number lookup table for an instrument.
+whole-number lookup table for an instrument, its tightest margins, and the measurements that force
+each bend.
+
+## Running it
+
+    stet build
+    tmp/main examples/balance.csv --max-entries 8 --rounding nearest
+
+```text
+Table: 4 entries (room for 8), rounded to the nearest, halves up
+  reading  output
+    83989       1
+  2554150   64998
+  5403655  139997
+  7681708  199997
+No shorter table exists.
+
+Tightest margins
+  reading  lowest  output  highest  margin
+    83989      -2       1        2       1
+   844011   19998   19999    20002       1
+  1224033   29998   29999    30002       1
+  1604075   39998   39999    40002       1
+  1984123   49998   49999    50002       1
+
+Bends
+  At 2554150: reading 3124156 needs 79996 to 80004, but
+    any segment through reading 83989 (-2 to 2) and reading 5403655 (139996 to 140004) gives at least 80006.
+  At 5403655: reading 5403655 needs 139996 to 140004, but
+    any segment through reading 2554150 (64996 to 65004) and reading 7681708 (199996 to 200004) gives at least 140018.
+```
+
+The input is a file or standard input, in CSV with the columns `reading`, `lowest` and `highest`.
+Each is a whole number from -10^18 to 10^18, so give outputs in the display's smallest step. Rows may
+be in any order. If a reading is repeated, all of its intervals have to hold.
+
+| Option | Meaning |
+|-|-|
+| `-n`, `--max-entries N` | How many entries the instrument has room for. Required. |
+| `-r`, `--rounding NAME` | `down`, `nearest` (halves go up) or `up`. Required. |
+| `--margins N` | How many of the tightest margins to show. The default is 5. |
+| `--beam N` | The most corners to try for each entry. More takes longer, and may find a shorter table. |
+
+Between the entries (x0, y0) and (x1, y1), the instrument is taken to give
+`y0 + round((y1 - y0) * (x - x0) / (x1 - x0))`, with an exact product and one rounding. A margin is
+the distance from that output to the nearer end of the interval.
+
+It exits with 0 for a table, 1 if none was found, 2 for bad input or options, and 3 if the output
+couldn't be written. With 1 it prints no table, and says how many entries the shortest that it found
+has, or names two measurements that no table can meet.
+
+## How it searches
+From each corner it narrows a cone of slopes, one reading at a time, and notes the whole-number
+corners where a segment can end. It goes on from all of those, so the first chain to reach the last
+reading is the shortest. Where there are more corners than the beam, it tries an even sample, and
+then says that a shorter table may exist unless it can still rule that out. Last, it repeats the
+search with *narrower* tolerances, for the table of that size with the most room to spare.
+
+A few thousand readings with tolerances of a few steps are searched in full, in under a second.
+Tolerances that are millions of steps wide take some 15 seconds, and a million readings take about
+20 seconds and 450 MB. The worst input that we could devise took 1 GB, and a smaller beam cuts that.
+
+## What's proved, and what isn't
+Proved, for every input:
+- The lookup that the program models follows the formula above, and a table's output never falls
+  anywhere from its first entry to its last.
+- A cone keeps exactly the segments whose rounded outputs are inside the intervals that it was given.
+- No single segment can meet three measurements that are named after "any segment through", and the
+  bound that's worked out for them is true. That they're the right three for the bend is only tested.
+- Two measurements that are said to conflict are in the input, and do conflict.
+
+Checked on every run, with a proof that no table is shown without the check: its entries are in
+order, are at supplied readings and are within the size limit, and its rounded output is inside every
+interval as it was supplied.
+
+Only tested:
+- That the search finds a table when there is one, that "No shorter table exists" and the other
+  statements about size are true, and that the smallest margin of a full search is as large as it can
+  be (to within 1%). These are compared with a brute-force model on small inputs.
+- Reading the CSV and the options, the list of margins, what's said after "without this entry", and
+  the printed text. test/large.py, which needs Python 3, checks the printed tables of large inputs.
