@@ -61,7 +61,7 @@ search with *narrower* tolerances, for the table of that size with the most room
 
 A few thousand readings with tolerances of a few steps are searched in full, in under a second.
 Tolerances that are millions of steps wide take some 15 seconds, and a million readings take about
-20 seconds and 450 MB. The worst input that we could devise took 1 GB, and a smaller beam cuts that.
+20 seconds and 500 MB. The worst input that we could devise took 1 GB, and a smaller beam cuts that.
 
 ## What's proved, and what isn't
 Proved, for every input:
