@@ -1,9 +1,24 @@
 // A band is the outputs that are still possible at a reading, given all of the measurements and
 // that the output never falls.
+import ./instrument { Table, output_never_falls }
 import ./measurements { Measurement }
+import ./rules { is_good, is_measured, meets }
 
 // Two measurements that no table of any size can meet.
 pub data Conflict { earlier: Measurement, later: Measurement }
+
+pub spec fn readings_rise(bands: [Measurement]) -> Bool {
+  every j in 0..bands.size {
+    every i in 0..j { bands[i].reading < bands[j].reading }
+  }
+}
+
+// Says that the band is at a measured reading, and that a measurement accounts for each edge.
+spec fn follows_from(band: Measurement, measurements: [Measurement]) -> Bool {
+  is_measured(band.reading, measurements)
+    and (any one in measurements { one.reading <= band.reading and one.lowest == band.lowest })
+    and (any one in measurements { one.reading >= band.reading and one.highest == band.highest })
+}
 
 // Returns one band for each distinct reading, in order. Neither edge ever falls from one band to
 // the next, so every output in a band can be continued to the next band.
@@ -15,10 +30,23 @@ pub fn tighten(measurements: [Measurement]) -> List<Measurement> {
       and earlier.lowest > later.highest
   }
 
+  claim if succeeds { readings_rise(result) }
+
+  // The bands lose no table, so a size that they rule out is ruled out by the measurements.
+  claim if succeeds {
+    every lookup: Table {
+      if is_good(lookup, measurements) { is_good(lookup, result) }
+    }
+  }
+
   // Among repeats of a reading, the one that asks for the most comes first.
   ordered = measurements.sorted_by(one => (one.reading, -one.lowest))
   var bands = List<Measurement>(), most_demanding = 0
   for at, later in ordered {
+    invariant bands.size == at and 0 <= most_demanding <= at
+    invariant every i in 0..at { bands[i].reading == ordered[i].reading }
+    invariant every band in bands { follows_from(band, measurements) }
+
     if later.lowest > ordered[most_demanding].lowest { most_demanding = at }
     earlier = ordered[most_demanding]
     if earlier.lowest > later.highest { fail Conflict { earlier, later } }
@@ -26,9 +54,56 @@ pub fn tighten(measurements: [Measurement]) -> List<Measurement> {
   }
 
   for at in reverse 1..bands.size {
+    invariant bands.size == ordered.size
+    invariant every i in 0..bands.size { bands[i].reading == ordered[i].reading }
+    invariant every band in bands { follows_from(band, measurements) }
+
     bands[at - 1].highest = min(bands[at - 1].highest, bands[at].highest)
   }
 
+  proof dedup_keeps_each_reading(bands)
   bands.dedup_by(band => band.reading)
+  proof no_table_is_lost(measurements, bands)
   bands
+}
+
+proof fn dedup_keeps_each_reading(bands: [Measurement]) {
+  require every j in 0..bands.size {
+    every i in 0..j { bands[i].reading <= bands[j].reading }
+  }
+
+  spec kept = bands.deduped_by(band => band.reading)
+  claim readings_rise(kept)
+  claim every band in kept { bands.has(band) }
+  claim every band in bands { is_measured(band.reading, kept) }
+
+  if bands.size > 0 { dedup_keeps_each_reading(bands[..bands.size - 1]) }
+}
+
+proof fn no_table_is_lost(measurements: [Measurement], bands: [Measurement]) {
+  require every band in bands { follows_from(band, measurements) }
+  require every one in measurements { is_measured(one.reading, bands) }
+  claim every lookup: Table {
+    if is_good(lookup, measurements) { is_good(lookup, bands) }
+  } by {
+    prove every band in bands { meets(lookup, band) } by {
+      prove every one in measurements {
+        (one.reading > band.reading or one.lowest <= lookup.output_at(band.reading))
+          and (one.reading < band.reading or lookup.output_at(band.reading) <= one.highest)
+      } by {
+        if one.reading <= band.reading { output_never_falls(lookup, one.reading, band.reading) }
+        if one.reading >= band.reading { output_never_falls(lookup, band.reading, one.reading) }
+      }
+    }
+  }
+}
+
+// The harm that a conflict guards against is being turned away when there's a table.
+pub proof fn no_table_meets_a_conflict(lookup: Table, earlier: Measurement, later: Measurement) {
+  require earlier.reading <= later.reading and earlier.lowest > later.highest
+  claim not (meets(lookup, earlier) and meets(lookup, later))
+
+  if meets(lookup, earlier) and meets(lookup, later) {
+    output_never_falls(lookup, earlier.reading, later.reading)
+  }
 }
