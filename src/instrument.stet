@@ -103,7 +103,7 @@ pub proof fn output_never_falls(lookup: Table, lower: Value, higher: Value) {
   }
 }
 
-proof fn chain_is_ordered(entries: [Entry]) {
+pub proof fn chain_is_ordered(entries: [Entry]) {
   require every i in 1..entries.size { is_segment(entries[i - 1], entries[i]) }
   claim every j in 0..entries.size {
     every i in 0..j { is_segment(entries[i], entries[j]) }

@@ -1,14 +1,8 @@
 // Three measurements that no single segment can meet, so that every table bends between them.
 import ./instrument { Entry, Rounding, Value, gives, is_segment }
 import ./measurements { Measurement }
+import ./rules { line_meets }
 import ./spans { Span }
-
-// Says that the segment's line, rounded, is inside the measurement's interval.
-spec fn meets(from: Entry, to: Entry, rounding: Rounding, one: Measurement) -> Bool {
-  any output: Int {
-    gives(from, to, rounding, one.reading, output) and one.lowest <= output <= one.highest
-  }
-}
 
 // Bounds the output at `reading` of any segment that meets both `left` and `right`. Rounding lets
 // the line itself stray by less than one step, and the bounds allow for that under every rounding.
@@ -16,8 +10,8 @@ fn outputs_between(left: Measurement, right: Measurement, reading: Value) -> Spa
   require left.reading < reading < right.reading
   claim every from: Entry, to: Entry, rounding: Rounding, output: Int {
     if is_segment(from, to)
-        and meets(from, to, rounding, left)
-        and meets(from, to, rounding, right)
+        and line_meets(from, to, rounding, left)
+        and line_meets(from, to, rounding, right)
         and gives(from, to, rounding, reading, output) {
       result.low <= output <= result.high
     }
@@ -96,9 +90,9 @@ fn Obstacle.of(left: Measurement, middle: Measurement, right: Measurement) -> Ob
 
 pub proof fn no_segment_passes(found: Obstacle, from: Entry, to: Entry, rounding: Rounding) {
   require is_segment(from, to)
-  claim not (meets(from, to, rounding, found.left)
-    and meets(from, to, rounding, found.middle)
-    and meets(from, to, rounding, found.right))
+  claim not (line_meets(from, to, rounding, found.left)
+    and line_meets(from, to, rounding, found.middle)
+    and line_meets(from, to, rounding, found.right))
 }
 
 // How far the middle measurement is from any straight segment.

@@ -1,14 +1,19 @@
 // A breadth-first search for a short chain. Each round adds one segment: it opens a cone at each
 // corner that the round before was the first to reach, and collects the corners where those end.
+part search_proof
+
+import ./bands { readings_rise }
 import ./cone { Cone }
-import ./instrument { Entry, Rounding, Value, interpolate }
+import ./instrument {
+  Entry, Rounding, Table, Value, chain_is_ordered, gives, interpolate, is_segment,
+}
 import ./measurements { Measurement }
+import ./rules { is_good, line_meets, needs_entries }
 import ./spans { Pile, Span, SpanSet, spaced_rank }
 
 // The most corners that a round opens a cone at. That's at least both ends of two bands.
 pub type Beam = Int where it >= 4
 
-// No chain through the same bands has fewer than `lower_bound` entries.
 pub data Chain { entries: List<Entry>, lower_bound: Int }
 
 // A whole-number output in the band with this index.
@@ -17,7 +22,6 @@ data Corner { band: Size, entry: Entry }
 // The outputs in one band that a round was the first to reach.
 data Arrivals { band: Size, outputs: SpanSet }
 
-// The two `reached` lists have an item for each band.
 type Search {
   bands: [Measurement],
   rounding: Rounding,
@@ -26,6 +30,8 @@ type Search {
   reached_now: List<Pile>,
   touched_bands: List<Size> = [],
 }
+  claim @reached_earlier.size == @bands.size and @reached_now.size == @bands.size
+  claim every band, pile in @reached_now { pile.is_empty() or @touched_bands.has(band) }
 
 // A search takes about `beam * band_count` steps, so this keeps it to a second or so for all but
 // the largest inputs.
@@ -39,36 +45,85 @@ pub fn default_beam(band_count: Int) -> Beam {
 // has to come from `bands.tighten`, so that each round gets at least one band further.
 pub fn find_chain(bands: [Measurement], rounding: Rounding, beam: Beam) -> Chain {
   require bands.size > 0
+  proved require readings_rise(bands)
+  claim needs_entries(bands, rounding, result.lower_bound)
 
   reached_earlier = List.filled(bands.size, SpanSet())
   reached_now = List.filled(bands.size, Pile())
   var search = Search { bands, rounding, beam, reached_earlier, reached_now }
   search.reach(0, Span { low: bands[0].lowest, high: bands[0].highest })
 
-  var rounds = List<List<Arrivals>>()
+  proof first_entries_are_reached(search)
+
+  // Up to the first round that's thinned, every chain is tried, and none has reached the end.
+  var rounds = List<List<Arrivals>>(), lower_bound = 1, is_exhaustive = true
   while search.reached_now[bands.size - 1].is_empty() {
+    invariant search.bands == bands and search.rounding == rounding
+    invariant lower_bound >= 1 and needs_entries(bands, rounding, lower_bound)
+    invariant every output: Value { not search.reached_earlier[bands.size - 1].has(output) }
+    invariant if is_exhaustive { search.has_left_every_earlier_corner() }
+    invariant if is_exhaustive { search.has_reached_every_entry(lower_bound - 1) }
+
+    if is_exhaustive {
+      proof no_table_has_ended(search, lower_bound)
+      lower_bound += 1
+    }
+
+    spec before = search
     frontier = search.end_round()
     if frontier.is_empty() { panic("a tightened band always leads on to the next") }
-    for start in search.starts(frontier) { search.open_cone(start) }
+    is_exhaustive = is_exhaustive and search.fits_beam(frontier)
+    search.go_on_from(frontier)
+    if is_exhaustive {
+      proof next_entries_are_reached(before, search, lower_bound - 2)
+    }
+
     rounds.push(frontier)
   }
 
-  // Up to the first round that was thinned, every chain was tried, and none reached the end.
-  thinned = rounds.find_where(frontier => not search.fits_beam(frontier))
   end = search.reached_now[bands.size - 1].take_set().spans[0].low
-  entries = search.trace_back(rounds, end)
-  Chain { entries, lower_bound: if thinned is some(round) { round + 2 } else { entries.size } }
+  Chain { entries: search.trace_back(rounds, end), lower_bound }
 }
 
 fn Search.reach(edit self, band: Size, outputs: Span) {
+  claim @extends(old self)
+  claim every output: Value {
+    if outputs.has(output) { @has_reached(band, output) }
+  }
+
   if @reached_now[band].is_empty() { @touched_bands.push(band) }
   @reached_now[band].add(outputs)
 }
 
 // Returns the corners that are new in this round, in order of their bands.
 fn Search.end_round(edit self) -> List<Arrivals> {
+  claim @bands == old @bands and @rounding == old @rounding
+  claim every band in 0..@bands.size, output: Value {
+    @reached_earlier[band].has(output) == (old self).has_reached(band, output)
+  }
+
+  claim every band in 0..@bands.size, output: Value {
+    if @reached_earlier[band].has(output) {
+      (old @reached_earlier)[band].has(output) or has_arrived(result, band, output)
+    }
+  }
+
   var frontier = List<Arrivals>()
-  for band in replace(edit @touched_bands, []).sorted() {
+  touched = replace(edit @touched_bands, []).sorted()
+  for at, band in touched {
+    invariant @reached_earlier.size == @bands.size and @reached_now.size == @bands.size
+    invariant every other, pile in @reached_now { pile.is_empty() or touched[at..].has(other) }
+    invariant every other in 0..@bands.size, output: Value {
+      (@reached_earlier[other].has(output) or @reached_now[other].has(output))
+        == (old self).has_reached(other, output)
+    }
+
+    invariant every other in 0..@bands.size, output: Value {
+      if @reached_earlier[other].has(output) {
+        (old @reached_earlier)[other].has(output) or has_arrived(frontier, other, output)
+      }
+    }
+
     outputs = @reached_now[band].take_set().without(@reached_earlier[band])
     if outputs.spans.is_empty() { continue }
     @reached_earlier[band] = @reached_earlier[band].union(outputs)
@@ -82,10 +137,37 @@ fn Search.fits_beam(self, frontier: [Arrivals]) -> Bool {
   frontier.sum(arrivals => i128(arrivals.outputs.size())) <= @beam
 }
 
+fn Search.go_on_from(edit self, frontier: [Arrivals]) {
+  proved require readings_rise(@bands)
+  claim @extends(old self)
+  claim if (old self).fits_beam(frontier) {
+    every band in 0..@bands.size, output: Value {
+      if has_arrived(frontier, band, output) { @has_left(@entry_at(band, output)) }
+    }
+  }
+
+  starts = @starts(frontier)
+  for at, start in starts {
+    invariant @extends(old self)
+    invariant every done in starts[..at] { @has_left(done.entry) }
+
+    @open_cone(start)
+  }
+}
+
 // Returns the corners to go on from. If there are too many, it spreads the beam over the bands and
 // over each one's outputs. It keeps the furthest band, so that the search advances, and each band's
 // extremes, since a segment that starts on the edge of what was reached tends to go furthest.
 fn Search.starts(self, frontier: [Arrivals]) -> List<Corner> {
+  claim every corner in result { @is_placed(corner) }
+  claim if @fits_beam(frontier) {
+    every band in 0..@bands.size, output: Value {
+      if has_arrived(frontier, band, output) {
+        any corner in result { corner.band == band and corner.entry.output == output }
+      }
+    }
+  }
+
   (band_count, per_band) = if @fits_beam(frontier) {
     (frontier.size, Int(@beam))
   } else {
@@ -95,8 +177,18 @@ fn Search.starts(self, frontier: [Arrivals]) -> List<Corner> {
 
   var corners = List<Corner>()
   for step in 0..band_count {
+    invariant every corner in corners { @is_placed(corner) }
+    invariant if @fits_beam(frontier) {
+      every band in 0..@bands.size, output: Value {
+        if has_arrived(frontier[..step], band, output) {
+          any corner in corners { corner.band == band and corner.entry.output == output }
+        }
+      }
+    }
+
     arrivals = frontier[spaced_rank(step, band_count, frontier.size)]
     reading = @bands[arrivals.band].reading
+    prove if @fits_beam(frontier) { arrivals.outputs.size() <= per_band }
     for output in arrivals.outputs.spread(per_band) {
       corners.push(Corner { band: arrivals.band, entry: Entry { reading, output } })
     }
@@ -106,8 +198,25 @@ fn Search.starts(self, frontier: [Arrivals]) -> List<Corner> {
 }
 
 fn Search.open_cone(edit self, start: Corner) {
+  proved require readings_rise(@bands) and @is_placed(start)
+  claim @extends(old self)
+  claim @has_left(start.entry)
+
   var cone = Cone(start.entry, @rounding)
   for band in start.band + 1..@bands.size {
+    invariant @extends(old self) and cone.from == start.entry and cone.rounding == @rounding
+    invariant every to: Entry {
+      if leads_to(@bands, @rounding, start.entry, to) and to.reading >= @bands[band - 1].reading {
+        cone.admits(to)
+      }
+    }
+
+    invariant every passed in 0..band, output: Value {
+      if leads_to(@bands, @rounding, start.entry, @entry_at(passed, output)) {
+        @has_reached(passed, output)
+      }
+    }
+
     cone.narrow(@bands[band])
     if cone.is_closed() { return }
     if cone.ends_at(@bands[band].reading) is some(outputs) { @reach(band, outputs) }
