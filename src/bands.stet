@@ -30,6 +30,11 @@ pub fn tighten(measurements: [Measurement]) -> List<Measurement> {
       and earlier.lowest > later.highest
   }
 
+  // Nobody who could have had a table is told that there's none.
+  claim if fails {
+    every lookup: Table { not is_good(lookup, measurements) }
+  }
+
   claim if succeeds { readings_rise(result) }
 
   // The bands lose no table, so a size that they rule out is ruled out by the measurements.
@@ -49,7 +54,11 @@ pub fn tighten(measurements: [Measurement]) -> List<Measurement> {
 
     if later.lowest > ordered[most_demanding].lowest { most_demanding = at }
     earlier = ordered[most_demanding]
-    if earlier.lowest > later.highest { fail Conflict { earlier, later } }
+    if earlier.lowest > later.highest {
+      proof no_table_meets_a_conflict(earlier, later)
+      fail Conflict { earlier, later }
+    }
+
     bands.push(Measurement { ..later, lowest: earlier.lowest })
   }
 
@@ -98,12 +107,11 @@ proof fn no_table_is_lost(measurements: [Measurement], bands: [Measurement]) {
   }
 }
 
-// The harm that a conflict guards against is being turned away when there's a table.
-pub proof fn no_table_meets_a_conflict(lookup: Table, earlier: Measurement, later: Measurement) {
+proof fn no_table_meets_a_conflict(earlier: Measurement, later: Measurement) {
   require earlier.reading <= later.reading and earlier.lowest > later.highest
-  claim not (meets(lookup, earlier) and meets(lookup, later))
-
-  if meets(lookup, earlier) and meets(lookup, later) {
-    output_never_falls(lookup, earlier.reading, later.reading)
+  claim every lookup: Table {
+    if meets(lookup, earlier) { not meets(lookup, later) }
+  } by {
+    if lookup.covers(later.reading) { output_never_falls(lookup, earlier.reading, later.reading) }
   }
 }

@@ -1,9 +1,10 @@
 // The search proposes a chain. This module decides whether it may be given out.
-import ./bands
+import ./bands { Conflict }
 import ./bends
 import ./centering
 import ./instrument { Rounding, Table }
 import ./measurements { Measurement }
+import ./rules { is_good, needs_entries }
 import ./search { Beam }
 
 pub type EntryLimit = Int where it >= 1
@@ -14,19 +15,8 @@ pub data TooLong { entry_count: Int, lower_bound: Int }
 // No table that meets the measurements has fewer than `lower_bound` entries.
 pub data Calibration { lookup: Table, lower_bound: Int }
 
-// Returns true if the table has its entries at measured readings, and meets every measurement.
 fn is_acceptable(lookup: Table, measurements: [Measurement]) -> Bool {
-  claim if result {
-    every one in measurements {
-      lookup.covers(one.reading) and one.lowest <= lookup.output_at(one.reading) <= one.highest
-    }
-  }
-
-  claim if result {
-    every entry in lookup.entries {
-      any one in measurements { one.reading == entry.reading }
-    }
-  }
+  claim result == is_good(lookup, measurements)
 
   readings = Set.of(measurements.map(one => one.reading))
   lookup.entries.all(entry => readings.has(entry.reading)) and measurements.all(one => {
@@ -45,18 +35,35 @@ pub fn calibrate(
     result.lookup.rounding == rounding and result.lookup.entries.size <= max_entries
   }
 
-  claim if succeeds { is_acceptable(result.lookup, measurements) }
+  claim if succeeds { is_good(result.lookup, measurements) }
+  claim if succeeds { needs_entries(measurements, rounding, result.lower_bound) }
+
+  // A maker may widen a tolerance because of a refusal, so both of its numbers have to be true.
+  claim if fails TooLong { entry_count, lower_bound } {
+    entry_count > max_entries
+      and needs_entries(measurements, rounding, lower_bound)
+      and any lookup: Table {
+        lookup.rounding == rounding
+          and is_good(lookup, measurements)
+          and lookup.entries.size == entry_count
+      }
+  }
+
+  claim if fails Conflict { .. } {
+    every lookup: Table { not is_good(lookup, measurements) }
+  }
 
   tightened = bands.tighten(measurements)
   chosen_beam = beam else search.default_beam(tightened.size)
   chain = search.find_chain(tightened, rounding, chosen_beam)
   centered = centering.center(chain.entries, measurements, rounding, chosen_beam)
   entries = bends.drop_needless(centered, tightened, rounding)
-  lower_bound = chain.lower_bound
-  if entries.size > max_entries { fail TooLong { entry_count: entries.size, lower_bound } }
 
-  // This goes by the measurements as they were supplied, and not by the search's bands.
+  // This goes by the measurements as they were supplied, and not by the search's bands. It comes
+  // before the size limit, since a refusal says that a table of this size exists.
   lookup = Table { entries, rounding }
   if not is_acceptable(lookup, measurements) { panic("the search proposed a bad table") }
+  lower_bound = chain.lower_bound
+  if entries.size > max_entries { fail TooLong { entry_count: entries.size, lower_bound } }
   Calibration { lookup, lower_bound }
 }
