@@ -48,6 +48,13 @@ Between the entries (x0, y0) and (x1, y1), the instrument is taken to give
 `y0 + round((y1 - y0) * (x - x0) / (x1 - x0))`, with an exact product and one rounding. A margin is
 the distance from that output to the nearer end of the interval.
 
+A bend is explained in one of two ways:
+- "Any segment through" names three measurements that no straight segment can meet, so *every* table
+  has an entry between the outer two.
+- "Without this entry" names a measurement that *this* table would miss if the entry were left out
+  and the others stayed as they are. A table with other entries may bend elsewhere. If the search
+  couldn't rule out a shorter table, the line adds that a shorter one may not need the bend at all.
+
 It exits with 0 for a table, 1 if none was found, 2 for bad input or options, and 3 if the output
 couldn't be written. With 1 it prints no table, and says how many entries the shortest that it found
 has, or names two measurements that no table can meet.

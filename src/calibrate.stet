@@ -15,6 +15,8 @@ pub data TooLong { entry_count: Int, lower_bound: Int }
 // No table that meets the measurements has fewer than `lower_bound` entries.
 pub data Calibration { lookup: Table, lower_bound: Int }
 
+pub fn Calibration.is_shortest(self) -> Bool { @lower_bound >= @lookup.entries.size }
+
 fn is_acceptable(lookup: Table, measurements: [Measurement]) -> Bool {
   claim result == is_good(lookup, measurements)
 

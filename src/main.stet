@@ -73,7 +73,7 @@ fn main() -> u8 {
   sections = [
     report.table_section(found, options.max_entries),
     report.margins_section(margins.tightest(found.lookup, given, options.margin_count)),
-    report.bends_section(bends.explain(found.lookup, given)),
+    report.bends_section(bends.explain(found.lookup, given), found.is_shortest()),
   ]
 
   io.write_stdout(sections.join("\n")) catch e {

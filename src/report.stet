@@ -29,7 +29,7 @@ fn columns(headings: [Text], rows: [List<Text>]) -> Text {
 
 pub fn table_section(found: Calibration, max_entries: Int) -> Text {
   lookup = found.lookup
-  verdict = if found.lower_bound >= lookup.entries.size {
+  verdict = if found.is_shortest() {
     "No shorter table exists."
   } else {
     "A larger --beam may find a shorter table. None has fewer than {found.lower_bound} entries."
@@ -51,7 +51,7 @@ pub fn margins_section(outcomes: [Outcome]) -> Text {
   "Tightest margins\n" + columns(["reading", "lowest", "output", "highest", "margin"], rows)
 }
 
-fn bend_lines(bend: Bend) -> Text {
+fn bend_lines(bend: Bend, is_shortest: Bool) -> Text {
   (needed, alternative) = match bend.cause {
     :obstacle(three) => {
       limit = if three.middle.lowest > three.straight.high {
@@ -63,15 +63,20 @@ fn bend_lines(bend: Bend) -> Text {
       outer = "{measurement_words(three.left)} and {measurement_words(three.right)}"
       (three.middle, "any segment through {outer} gives {limit}")
     }
-    :miss(outcome) => (outcome.measurement, "without this entry the table gives {outcome.output}")
+    :miss(outcome) => {
+      // A miss only shows that this table needs the entry. One with other corners might not.
+      doubt = if is_shortest { "" } else { ". A shorter table may not need this bend" }
+      (outcome.measurement, "without this entry the table gives {outcome.output}{doubt}")
+    }
   }
 
   "  At {bend.entry.reading}: reading {needed.reading} needs {needed.lowest} to {needed.highest}, but\n"
     + "    {alternative}.\n"
 }
 
-pub fn bends_section(found: [Bend]) -> Text {
-  "Bends\n" + if found.is_empty() { "  None.\n" } else { found.map(bend_lines).join("") }
+pub fn bends_section(found: [Bend], is_shortest: Bool) -> Text {
+  if found.is_empty() { return "Bends\n  None.\n" }
+  "Bends\n" + found.map(bend => bend_lines(bend, is_shortest)).join("")
 }
 
 pub fn conflict(found: Conflict) -> Text {
