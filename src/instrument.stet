@@ -103,6 +103,24 @@ pub proof fn output_never_falls(lookup: Table, lower: Value, higher: Value) {
   }
 }
 
+// Between two neighboring entries, including both, the table gives just what their line does.
+pub proof fn follows_segment(lookup: Table, at: Int, reading: Value) {
+  require 1 <= at < lookup.entries.size
+
+  spec from = lookup.entries[at - 1]
+  spec to = lookup.entries[at]
+
+  require from.reading <= reading <= to.reading
+
+  claim lookup.covers(reading)
+    and gives(from, to, lookup.rounding, reading, lookup.output_at(reading))
+  claim every output: Int {
+    if gives(from, to, lookup.rounding, reading, output) { output == lookup.output_at(reading) }
+  }
+
+  chain_is_ordered(lookup.entries)
+}
+
 pub proof fn chain_is_ordered(entries: [Entry]) {
   require every i in 1..entries.size { is_segment(entries[i - 1], entries[i]) }
   claim every j in 0..entries.size {

@@ -1,7 +1,9 @@
 // Three measurements that no single segment can meet, so that every table bends between them.
-import ./instrument { Entry, Rounding, Value, gives, is_segment }
+import ./instrument {
+  Entry, Rounding, Table, Value, chain_is_ordered, follows_segment, gives, is_segment,
+}
 import ./measurements { Measurement }
-import ./rules { line_meets }
+import ./rules { line_meets, meets }
 import ./spans { Span }
 
 // Bounds the output at `reading` of any segment that meets both `left` and `right`. Rounding lets
@@ -95,6 +97,43 @@ pub proof fn no_segment_passes(found: Obstacle, from: Entry, to: Entry, rounding
     and line_meets(from, to, rounding, found.right))
 }
 
+pub spec fn Obstacle.is_among(self, measurements: [Measurement]) -> Bool {
+  measurements.has(@left) and measurements.has(@middle) and measurements.has(@right)
+}
+
+// Says that every table that meets the three measurements has an entry between the outer two.
+pub spec fn Obstacle.forces_a_bend(self) -> Bool {
+  opaque
+  every lookup: Table {
+    if meets(lookup, @left) and meets(lookup, @middle) and meets(lookup, @right) {
+      any entry in lookup.entries { @left.reading < entry.reading < @right.reading }
+    }
+  }
+}
+
+pub proof fn every_table_bends(found: Obstacle) {
+  claim found.forces_a_bend()
+
+  prove every lookup: Table {
+    if meets(lookup, found.left) and meets(lookup, found.middle) and meets(lookup, found.right) {
+      any entry in lookup.entries { found.left.reading < entry.reading < found.right.reading }
+    }
+  } by {
+    spec entries = lookup.entries
+    spec next = entries.partition_point(entry => entry.reading < found.right.reading)
+    chain_is_ordered(entries)
+    prove 0 < next < entries.size
+    no_segment_passes(found, entries[next - 1], entries[next], lookup.rounding)
+    if entries[next - 1].reading <= found.left.reading {
+      follows_segment(lookup, next, found.left.reading)
+      follows_segment(lookup, next, found.middle.reading)
+      follows_segment(lookup, next, found.right.reading)
+    }
+
+    prove entries[next - 1].reading > found.left.reading
+  }
+}
+
 // How far the middle measurement is from any straight segment.
 fn Obstacle.shortfall(self) -> Int {
   max(@middle.lowest - @straight.high, @straight.low - @middle.highest)
@@ -102,6 +141,8 @@ fn Obstacle.shortfall(self) -> Int {
 
 // Returns the measurements on the lower convex hull of the points (reading, height).
 fn lower_hull(ordered: [Measurement], height: fn(Measurement) -> Int) -> List<Measurement> {
+  claim every one in result { ordered.has(one) }
+
   var hull = List<Measurement>()
   for next in ordered {
     if hull.last() is some(last) and last.reading == next.reading {
@@ -128,6 +169,8 @@ fn lower_hull(ordered: [Measurement], height: fn(Measurement) -> Int) -> List<Me
 // readings. The outer two that restrict a middle one most are neighbors on the hull of the
 // intervals' tops, or on that of their bottoms.
 pub fn find(ordered: [Measurement]) -> Obstacle? {
+  claim if result is some(three) { three.is_among(ordered) }
+
   var worst: Obstacle? = none
   for hull in [lower_hull(ordered, one => one.highest), lower_hull(ordered, one => -one.lowest)] {
     for middle in ordered {
