@@ -8,7 +8,9 @@ import ./calibrate { EntryLimit, TooLong, calibrate }
 import ./instrument { Rounding }
 import ./margins
 import ./measurements { Measurement }
+import ./promises
 import ./report
+import ./rules { is_good }
 import ./search { Beam }
 
 const exit_no_table = 1
@@ -57,9 +59,33 @@ fn main() -> u8 {
     last calibrate returned accepted and identical(shown, accepted)
   }
 
-  claim before calibrate(used, _, _, _) {
-    last read_measurements returned supplied and used == supplied
+  claim before calibrate(used, rounding, max_entries, _) {
+    last read_measurements returned supplied
+      and used == supplied
+      and last cli.read<Options> returned asked
+      and rounding == asked.rounding
+      and max_entries == asked.max_entries
   }
+
+  claim before read_measurements(file) {
+    last cli.read<Options> returned asked and identical(file, asked.file)
+  }
+
+  // What's written begins with a table that meets those measurements, under the rounding and
+  // within the size limit that the user gave.
+  claim before io.write_stdout(text) {
+    last cli.read<Options> returned asked
+      and last read_measurements returned supplied
+      and last calibrate returned accepted
+      and accepted.lookup.rounding == asked.rounding
+      and accepted.lookup.entries.size <= asked.max_entries
+      and is_good(accepted.lookup, supplied)
+      and promises.shows_table(text, accepted.lookup, asked.max_entries, supplied)
+  }
+
+  // Nothing else is printed, apart from the help.
+  claim never uses Stdout except [io.write_stdout, cli.read, cli.report]
+  claim io.write_stdout.calls.size <= 1
 
   options = cli.read<Options>("caltable") catch e { return cli.report(e) }
   given = read_measurements(options.file) catch e { return complain(exit_bad_input, "{e}") }

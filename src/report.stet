@@ -1,11 +1,13 @@
 // The words and columns that the user reads.
-import unicode
 import ./bands { Conflict }
 import ./bends { Bend }
 import ./calibrate { Calibration, TooLong }
-import ./instrument { Rounding }
+import ./columns { columns }
+import ./instrument { Entry, Rounding, Table }
 import ./margins { Outcome }
 import ./measurements { Measurement }
+import ./promises
+import ./rules { needs_entries }
 
 table rounding_words(rounding: Rounding) -> Str {
   :down    => "rounded down"
@@ -19,27 +21,32 @@ fn measurement_words(one: Measurement) -> Text {
   "reading {one.reading} ({one.lowest} to {one.highest})"
 }
 
-// Lines up the rows to the right, under their headings.
-fn columns(headings: [Text], rows: [List<Text>]) -> Text {
-  var all: List<List<Text>> = [headings]
-  all.extend(rows)
-  aligned = unicode.format_table(all, List.filled(headings.size, unicode.Align.right))
-  aligned.lines().map(line => "  {line}\n").join("")
+fn title_line(lookup: Table, max_entries: Int) -> Text {
+  claim result.bytes == promises.title(lookup, max_entries)
+
+  "Table: {entry_words(lookup.entries.size)} (room for {max_entries}), "
+    + "{rounding_words(lookup.rounding)}\n"
+}
+
+fn entry_lines(entries: [Entry]) -> Text {
+  claim promises.lists_entries(result.bytes, entries)
+
+  columns(["reading", "output"], entries.map(entry => ["{entry.reading}", "{entry.output}"].list()))
+}
+
+fn verdict_line(found: Calibration) -> Text {
+  claim every measurements: List<Measurement> {
+    if needs_entries(measurements, found.lookup.rounding, found.lower_bound) {
+      promises.is_true_verdict(result.bytes, found.lookup, measurements)
+    }
+  }
+
+  if found.is_shortest() { return "No shorter table exists.\n" }
+  "A larger --beam may find a shorter table. None has fewer than {found.lower_bound} entries.\n"
 }
 
 pub fn table_section(found: Calibration, max_entries: Int) -> Text {
-  lookup = found.lookup
-  verdict = if found.is_shortest() {
-    "No shorter table exists."
-  } else {
-    "A larger --beam may find a shorter table. None has fewer than {found.lower_bound} entries."
-  }
-
-  rows = lookup.entries.map(entry => ["{entry.reading}", "{entry.output}"].list())
-  "Table: {entry_words(lookup.entries.size)} (room for {max_entries}), "
-    + "{rounding_words(lookup.rounding)}\n"
-    + columns(["reading", "output"], rows)
-    + "{verdict}\n"
+  title_line(found.lookup, max_entries) + entry_lines(found.lookup.entries) + verdict_line(found)
 }
 
 pub fn margins_section(outcomes: [Outcome]) -> Text {

@@ -1,0 +1,55 @@
+// When the printed words are true. main claims these of what it writes, for the measurements and
+// the options that the user gave.
+import ./columns { is_laid_out }
+import ./instrument { Entry, Rounding, Table }
+import ./measurements { Measurement }
+import ./rules { needs_entries }
+
+pub spec fn count_of_entries(count: Int) -> [u8] {
+  decimal_with_commas(count) + if count == 1 { " entry".bytes } else { " entries".bytes }
+}
+
+pub spec fn title(lookup: Table, max_entries: Int) -> [u8] {
+  rounding = match lookup.rounding {
+    :down => "down"
+    :nearest => "to the nearest, halves up"
+    :up => "up"
+  }
+
+  "Table: ".bytes
+    + count_of_entries(lookup.entries.size)
+    + " (room for {max_entries}), rounded {rounding}\n".bytes
+}
+
+// Says that the text has a line of headings, a line for each entry in order, and nothing else.
+pub spec fn lists_entries(text: [u8], entries: [Entry]) -> Bool {
+  any rows: List<List<Text>> {
+    is_laid_out(text, ["reading", "output"], rows)
+      and rows.size == entries.size
+      and every at, entry in entries { rows[at] == ["{entry.reading}", "{entry.output}"] }
+  }
+}
+
+pub spec fn is_true_verdict(text: [u8], lookup: Table, measurements: [Measurement]) -> Bool {
+  (text == "No shorter table exists.\n".bytes
+      and needs_entries(measurements, lookup.rounding, lookup.entries.size))
+    or any fewest: Int {
+      text
+          == "A larger --beam may find a shorter table. None has fewer than {fewest} entries.\n".bytes
+        and needs_entries(measurements, lookup.rounding, fewest)
+    }
+}
+
+// Says that the text begins with this table, and then says something true about shorter ones.
+pub spec fn shows_table(
+  text: [u8],
+  lookup: Table,
+  max_entries: Int,
+  measurements: [Measurement],
+) -> Bool {
+  any listing: Text, verdict: Text {
+    (title(lookup, max_entries) + listing.bytes + verdict.bytes).is_prefix_of(text)
+      and lists_entries(listing.bytes, lookup.entries)
+      and is_true_verdict(verdict.bytes, lookup, measurements)
+  }
+}
