@@ -4,7 +4,7 @@ import ./bends
 import ./centering
 import ./instrument { Rounding, Table }
 import ./measurements { Measurement }
-import ./rules { is_good, needs_entries }
+import ./rules { has_table, is_good, needs_entries }
 import ./search { Beam }
 
 pub type EntryLimit = Int where it >= 1
@@ -44,11 +44,7 @@ pub fn calibrate(
   claim if fails TooLong { entry_count, lower_bound } {
     entry_count > max_entries
       and needs_entries(measurements, rounding, lower_bound)
-      and any lookup: Table {
-        lookup.rounding == rounding
-          and is_good(lookup, measurements)
-          and lookup.entries.size == entry_count
-      }
+      and has_table(measurements, rounding, entry_count)
   }
 
   claim if fails Conflict { .. } {

@@ -83,9 +83,36 @@ fn main() -> u8 {
       and promises.shows_table(text, accepted.lookup, asked.max_entries, supplied)
   }
 
+  // The margins and the bends are those of the same table and measurements.
+  claim before margins.tightest(lookup, used, _) {
+    last calibrate returned accepted
+      and last read_measurements returned supplied
+      and lookup == accepted.lookup
+      and used == supplied
+  }
+
+  claim before bends.explain(lookup, used) {
+    last calibrate returned accepted
+      and last read_measurements returned supplied
+      and lookup == accepted.lookup
+      and used == supplied
+  }
+
   // Nothing else is printed, apart from the help.
   claim never uses Stdout except [io.write_stdout, cli.read, cli.report]
   claim io.write_stdout.calls.size <= 1
+
+  // The user is only turned away in words that are true of their measurements and options.
+  claim before complain(exit_code, message) {
+    if exit_code == exit_no_table {
+      last cli.read<Options> returned asked
+        and last read_measurements returned supplied
+        and promises.is_true_refusal(message.bytes, supplied, asked.rounding, asked.max_entries)
+    }
+  }
+
+  claim after calibrate(_, _, _, _) failed _ { result == exit_no_table and complain called }
+  claim after read_measurements(_) returned _ { (result == 0) == io.write_stdout returned _ }
 
   options = cli.read<Options>("caltable") catch e { return cli.report(e) }
   given = read_measurements(options.file) catch e { return complain(exit_bad_input, "{e}") }

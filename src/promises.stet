@@ -3,7 +3,7 @@
 import ./columns { is_laid_out }
 import ./instrument { Entry, Rounding, Table }
 import ./measurements { Measurement }
-import ./rules { needs_entries }
+import ./rules { has_table, is_good, needs_entries }
 
 pub spec fn count_of_entries(count: Int) -> [u8] {
   decimal_with_commas(count) + if count == 1 { " entry".bytes } else { " entries".bytes }
@@ -52,4 +52,40 @@ pub spec fn shows_table(
       and lists_entries(listing.bytes, lookup.entries)
       and is_true_verdict(verdict.bytes, lookup, measurements)
   }
+}
+
+// Says that the message is one of the three about the size limit, and that its numbers are true.
+pub spec fn is_true_size_refusal(
+  message: [u8],
+  measurements: [Measurement],
+  rounding: Rounding,
+  max_entries: Int,
+) -> Bool {
+  room = count_of_entries(max_entries)
+  none_fits = "no table fits in ".bytes + room + ": these tolerances need ".bytes
+  none_was_found =
+    "no table was found that fits in ".bytes + room + ": the shortest found has ".bytes
+  any enough: Int {
+    enough > max_entries
+      and has_table(measurements, rounding, enough)
+      and ((message == none_fits + "{enough}".bytes
+          and needs_entries(measurements, rounding, enough))
+        or message == none_was_found + "{enough}, but a larger --beam may do better".bytes
+        or any fewest: Int {
+          message == none_fits + "{fewest} to {enough}".bytes
+            and fewest > max_entries
+            and needs_entries(measurements, rounding, fewest)
+        })
+  }
+}
+
+pub spec fn is_true_refusal(
+  message: [u8],
+  measurements: [Measurement],
+  rounding: Rounding,
+  max_entries: Int,
+) -> Bool {
+  is_true_size_refusal(message, measurements, rounding, max_entries)
+    or ("no table exists: ".bytes.is_prefix_of(message)
+      and every lookup: Table { not is_good(lookup, measurements) })
 }

@@ -7,7 +7,7 @@ import ./instrument { Entry, Rounding, Table }
 import ./margins { Outcome }
 import ./measurements { Measurement }
 import ./promises
-import ./rules { needs_entries }
+import ./rules { has_table, needs_entries }
 
 table rounding_words(rounding: Rounding) -> Str {
   :down    => "rounded down"
@@ -97,13 +97,21 @@ pub fn conflict(found: Conflict) -> Text {
 }
 
 pub fn too_long(refusal: TooLong, max_entries: Int) -> Text {
+  claim every measurements: List<Measurement>, rounding: Rounding {
+    if refusal.entry_count > max_entries
+        and needs_entries(measurements, rounding, refusal.lower_bound)
+        and has_table(measurements, rounding, refusal.entry_count) {
+      promises.is_true_size_refusal(result.bytes, measurements, rounding, max_entries)
+    }
+  }
+
   room = entry_words(max_entries)
   if refusal.lower_bound >= refusal.entry_count {
     "no table fits in {room}: these tolerances need {refusal.entry_count}"
   } else if refusal.lower_bound > max_entries {
     "no table fits in {room}: these tolerances need {refusal.lower_bound} to {refusal.entry_count}"
   } else {
-    "no table was found that fits in {room}: the shortest found has {refusal.entry_count}, "
-      + "but a larger --beam may do better"
+    "no table was found that fits in {room}: the shortest found has "
+      + "{refusal.entry_count}, but a larger --beam may do better"
   }
 }

@@ -32,3 +32,11 @@ pub spec fn needs_entries(measurements: [Measurement], rounding: Rounding, count
     }
   }
 }
+
+// Says that some good table has just `count` entries.
+pub spec fn has_table(measurements: [Measurement], rounding: Rounding, count: Int) -> Bool {
+  opaque
+  any lookup: Table {
+    lookup.rounding == rounding and is_good(lookup, measurements) and lookup.entries.size == count
+  }
+}
