@@ -1,8 +1,12 @@
 // These tests run the real main on a simulated machine.
 import server/scenarios { CommandResult, run_command }
+import ./instrument { Entry }
+import ./model
+import ./samples { Steps, measured, walk }
 
 const header = "reading,lowest,highest\n"
 const knee = header + "0,0,0\n10,9,11\n20,20,20\n30,48,52\n40,80,80\n"
+const punctuation = ascii_set("():,.")
 
 fn with_tool(scene: fn()) {
   scenarios.run(main, autostart: false, files: [("knee.csv", knee)], scene)
@@ -37,6 +41,7 @@ test "prints the table for a file or for standard input" with scenarios {
   with_tool(() => {
     expect run_command("knee.csv -n 4 -r down") == CommandResult { stdout: expected }
     expect run_command("-n 4 -r down", input: knee) == CommandResult { stdout: expected }
+    expect run_command("- -n 4 -r down", input: knee) == CommandResult { stdout: expected }
     expect run_command("knee.csv -n 4 -r down --margins 3").stdout.lines().size
       == expected.lines().size - 2
   })
@@ -101,11 +106,110 @@ test "a bend that only the thinning caused isn't said to be forced" with scenari
 test "bad input and bad options exit with 2" with scenarios {
   with_tool(() => {
     expect run_command("x -n 4 -r up") == refusal(2, "\"x\": no such file or folder")
+    expect run_command("-n 4 -r up", input: [0xff]) == refusal(2, "the input isn't UTF-8")
     expect run_command("-n 4 -r up", input: header) == refusal(2, "there are no measurements")
     expect run_command("-n 4 -r up", input: header + "1,5,4\n")
       == refusal(2, "the lowest output is above the highest, on line 2")
     for arguments in ["-n 4", "-r up", "-n 0 -r up", "-n 4 -r sideways"] {
       expect run_command("knee.csv {arguments}").exit_code == 2
+    }
+  })
+}
+
+fn numbers_in(line: Str) -> List<Int> {
+  line.words().filter_map(word => word.trim_chars(punctuation).to_int())
+}
+
+fn expect_margins(section: Str, given: [Measurement], entries: [Entry], rounding: Rounding) {
+  rows = given.map(one => {
+    output = model.output_at(entries, rounding, one.reading)
+    margin = min(output - one.lowest, one.highest - output)
+    [one.reading, one.lowest, output, one.highest, margin].list()
+  })
+
+  expect section.lines()[2..].map(numbers_in)
+    == rows.sorted_by(row => (row[4], row[0])).first_items(5)
+}
+
+// `line` says why a table with these entries needs the one at `at`, to meet `needed`.
+fn expect_true_cause(
+  line: Str,
+  needed: Measurement,
+  given: [Measurement],
+  entries: [Entry],
+  at: Int,
+  rounding: Rounding,
+  is_shortest: Bool,
+) {
+  if numbers_in(line) is [output] {
+    doubt = if is_shortest { "" } else { " A shorter table may not need this bend." }
+    expect line == "    without this entry the table gives {output}.{doubt}"
+    expect output == model.output_at(entries[..at] + entries[at + 1..], rounding, needed.reading)
+    expect output < needed.lowest or output > needed.highest
+    return
+  }
+
+  [x0, low0, high0, x1, low1, high1, bound] = numbers_in(line) else panic("it names two more")
+  left = measured(x0, low0, high0)
+  right = measured(x1, low1, high1)
+  expect given.has(left) and given.has(right) and x0 < entries[at].reading < x1
+
+  // No segment gets even one step past the bound, and the middle measurement is all past it.
+  past = if line.contains("gives at most") {
+    expect needed.lowest > bound
+    measured(needed.reading, bound + 1, needed.highest)
+  } else {
+    expect line.contains("gives at least") and needed.highest < bound
+    measured(needed.reading, needed.lowest, bound - 1)
+  }
+
+  expect model.fewest_entries([left, past, right], rounding) != 2
+}
+
+test "all that's printed with a table agrees with the model" (
+  steps: Steps,
+  rounding: Rounding,
+  is_thinned: Bool,
+) with scenarios {
+  once = walk(steps).reversed()
+  given = once + [measured(once[0].reading, once[0].lowest - 1, once[0].highest + 2)]
+  input = header + given.map(one => "{one.reading},{one.lowest},{one.highest}\n").join("")
+  arguments = "-n 10 -r {rounding.name}" + if is_thinned { " --beam 4" } else { "" }
+  with_tool(() => {
+    run = run_command(arguments, input: input)
+    fewest = model.fewest_entries(given, rounding) else {
+      [x0, low0, high0, x1, low1, high1] = numbers_in(run.stderr) else panic("it names two")
+      expect run.exit_code == 1 and run.stdout == "" and x0 <= x1 and low0 > high1
+      expect given.has(measured(x0, low0, high0)) and given.has(measured(x1, low1, high1))
+      return
+    }
+
+    expect run.exit_code == 0 and run.stderr == ""
+    [table_text, margins_text, bends_text] =
+      run.stdout.split_text("\n\n").list() else panic("there are three sections")
+    lines = table_text.lines()
+    entries =
+      lines[2..lines.size - 1].map(numbers_in).map(row => Entry { reading: row[0], output: row[1] })
+    expect model.is_good_table(given, entries, rounding)
+
+    verdict = lines[lines.size - 1]
+    is_shortest = verdict == "No shorter table exists."
+    if is_shortest {
+      expect entries.size == fewest
+    } else {
+      expect is_thinned and numbers_in(verdict)[0] <= min(fewest, entries.size - 1)
+    }
+
+    expect_margins(margins_text, given, entries, rounding)
+
+    bend_lines = bends_text.lines()
+    expect bend_lines.size == max(2 * entries.size - 3, 2)
+    for at in 1..entries.size - 1 {
+      [bend, reading, lowest, highest] =
+        numbers_in(bend_lines[2 * at - 1]) else panic("it has four")
+      needed = measured(reading, lowest, highest)
+      expect bend == entries[at].reading and given.has(needed)
+      expect_true_cause(bend_lines[2 * at], needed, given, entries, at, rounding, is_shortest)
     }
   })
 }

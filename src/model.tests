@@ -13,6 +13,12 @@ fn line_output(from: Entry, to: Entry, rounding: Rounding, reading: Int) -> Int 
   from.output + (rise else panic("a part of the rise fits"))
 }
 
+pub fn output_at(entries: [Entry], rounding: Rounding, reading: Int) -> Int {
+  next = entries.find_where(entry => entry.reading >= reading) else panic("the table covers it")
+  if entries[next].reading == reading { return entries[next].output }
+  line_output(entries[next - 1], entries[next], rounding, reading)
+}
+
 pub fn segment_fits(given: [Measurement], from: Entry, to: Entry, rounding: Rounding) -> Bool {
   from.reading < to.reading and from.output <= to.output and given.all(one => {
     not (from.reading <= one.reading <= to.reading)
