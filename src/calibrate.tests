@@ -27,3 +27,57 @@ test "the check rejects a miss, a reading out of range and an entry at no readin
   expect not is_acceptable(lookup, ends + [measured(3, 0, 9)])
   expect not is_acceptable(lookup, ends[..1])
 }
+
+type Extent = Int where 1 <= it <= 1000
+type Digits = Int where 0 <= it <= 14
+type Slack = Int where 0 <= it <= 3
+
+// A segment of a made-up table. `stops` are where it's measured, in thousandths of its run.
+data Leg { run: Extent, rise: Extent, stops: [Extent; 12], below: Slack, above: Slack }
+type Legs = List<Leg> where 1 <= it.size <= 6
+
+// Returns measurements that a table with one more entry than there are legs is known to meet.
+fn planted(legs: Legs, rounding: Rounding, scale: Int, slack_scale: Int) -> List<Measurement> {
+  var from = Entry { reading: -3000 * scale, output: -3000 * scale }, given = List<Measurement>()
+  for leg in legs {
+    run = leg.run * scale + 1
+    to = Entry { reading: from.reading + run, output: from.output + leg.rise * scale - 1 }
+    for stop in [0, 1000].list() + leg.stops.map(stop => Int(stop)) {
+      reading = from.reading + Int(i128(run) * stop / 1000)
+      output = model.output_at([from, to], rounding, reading)
+      given.push(
+        measured(reading, output - leg.below * slack_scale, output + leg.above * slack_scale)
+      )
+    }
+
+    from = to
+  }
+
+  given
+}
+
+// The brute-force model can't reach values this large, or this many readings.
+test "a full search does as well as a planted table" (
+  legs: Legs,
+  rounding: Rounding,
+  digits: Digits,
+) {
+  given = planted(legs, rounding, 10.pow(digits), 1)
+  found = calibrate(given, rounding, legs.size + 1)
+  expect found.lower_bound == found.lookup.entries.size
+}
+
+test "a thinned search of wide tolerances finds a table, and never rules out a planted one" (
+  legs: Legs,
+  rounding: Rounding,
+  digits: Digits,
+) {
+  given = planted(legs, rounding, 10.pow(digits), 10.pow(digits))
+  found = calibrate(given, rounding, given.size, 8)
+  entries = found.lookup.entries
+  expect found.lower_bound <= min(legs.size + 1, entries.size)
+  expect given.all(
+    one => one.lowest <= model.output_at(entries, rounding, one.reading) <= one.highest
+  )
+  expect bends.explain(found.lookup, given).size == entries.size - 2
+}
