@@ -5,6 +5,7 @@ import bisect
 import math
 import os
 import random
+import re
 import subprocess
 
 TOP = 10**18
@@ -18,6 +19,27 @@ def output_at(readings, outputs, rounding, reading):
     rise, left_over = divmod((outputs[at] - outputs[at - 1]) * (reading - readings[at - 1]), run)
     goes_up = {"down": False, "nearest": 2 * left_over >= run, "up": left_over > 0}[rounding]
     return outputs[at - 1] + rise + goes_up
+
+
+def check_bends(name, lines, rows, readings, outputs, rounding, is_shortest):
+    for at in range(1, len(readings) - 1):
+        needed, cause = (tuple(map(int, re.findall(r"-?\d+", line))) for line in lines[2 * at - 1 : 2 * at + 1])
+        reading, lowest, highest = needed[1:]
+        assert needed[1:] in rows, (name, at)
+        if len(cause) == 1:
+            neighbors = slice(at - 1, at + 2, 2)
+            assert cause[0] == output_at(readings[neighbors], outputs[neighbors], rounding, reading), (name, at)
+            assert not lowest <= cause[0] <= highest, (name, at)
+            assert lines[2 * at].endswith("may not need this bend.") != is_shortest, (name, at)
+            continue
+
+        left, right, bound = cause[:3], cause[3:6], cause[6]
+        assert left in rows and right in rows and left[0] < readings[at] < right[0], (name, at)
+        ends = (left[0], right[0])
+        if "at most" in lines[2 * at]:
+            assert lowest > bound == output_at(ends, (left[2], right[2]), "up", reading), (name, at)
+        else:
+            assert highest < bound == output_at(ends, (left[1], right[1]), "down", reading), (name, at)
 
 
 def check(name, rows, rounding, max_entries, *options):
@@ -42,6 +64,7 @@ def check(name, rows, rounding, max_entries, *options):
     outcomes.sort(key=lambda outcome: (outcome[4], outcome[0]))
     assert [list(map(int, line.split())) for line in margins[2:]] == outcomes[:5], name
     assert [int(line.split()[1][:-1]) for line in bends[1::2]] == list(readings[1:-1]), name
+    check_bends(name, bends, set(rows), readings, outputs, rounding, table[-1] == "No shorter table exists.")
 
 
 def curve(count, start, span, tolerance):
