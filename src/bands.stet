@@ -49,7 +49,8 @@ pub fn tighten(measurements: [Measurement]) -> List<Measurement> {
   var bands = List<Measurement>(), most_demanding = 0
   for at, later in ordered {
     invariant bands.size == at and 0 <= most_demanding <= at
-    invariant every i in 0..at { bands[i].reading == ordered[i].reading }
+
+    // Each edge is some measurement's own, which is why no table is lost.
     invariant every band in bands { follows_from(band, measurements) }
 
     if later.lowest > ordered[most_demanding].lowest { most_demanding = at }

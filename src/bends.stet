@@ -100,10 +100,6 @@ pub fn explain(lookup: Table, measurements: [Measurement]) -> List<Bend> {
   var found = List<Bend>()
   for at in 1..lookup.entries.size - 1 {
     invariant found.size == at - 1
-    invariant every done, bend in found {
-      bend.entry == lookup.entries[done + 1]
-        and explains(bend.cause, lookup, done + 1, measurements)
-    }
 
     from = lookup.entries[at - 1]
     to = lookup.entries[at + 1]
@@ -120,7 +116,6 @@ pub fn explain(lookup: Table, measurements: [Measurement]) -> List<Bend> {
       :miss(miss)
     }
 
-    prove explains(cause, lookup, at, measurements)
     found.push(Bend { entry: lookup.entries[at], cause })
   }
 

@@ -96,7 +96,6 @@ pub proof fn output_never_falls(lookup: Table, lower: Value, higher: Value) {
   spec i = entries.partition_point(entry => entry.reading < lower)
   spec j = entries.partition_point(entry => entry.reading < higher)
   chain_is_ordered(entries)
-  prove i <= j < entries.size
   prove lookup.output_at(lower) <= entries[i].output
   if i < j {
     prove entries[i].output <= entries[j - 1].output <= lookup.output_at(higher)

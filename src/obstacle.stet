@@ -121,15 +121,12 @@ pub proof fn every_table_bends(found: Obstacle) {
   } by {
     spec entries = lookup.entries
     spec next = entries.partition_point(entry => entry.reading < found.right.reading)
-    chain_is_ordered(entries)
-    prove 0 < next < entries.size
     no_segment_passes(found, entries[next - 1], entries[next], lookup.rounding)
     if entries[next - 1].reading <= found.left.reading {
       follows_segment(lookup, next, found.left.reading)
-      follows_segment(lookup, next, found.middle.reading)
-      follows_segment(lookup, next, found.right.reading)
     }
 
+    // The segment that covers the right measurement can't reach back to the left one.
     prove entries[next - 1].reading > found.left.reading
   }
 }

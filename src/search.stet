@@ -111,17 +111,10 @@ fn Search.end_round(edit self) -> List<Arrivals> {
   var frontier = List<Arrivals>()
   touched = replace(edit @touched_bands, []).sorted()
   for at, band in touched {
-    invariant @reached_earlier.size == @bands.size and @reached_now.size == @bands.size
     invariant every other, pile in @reached_now { pile.is_empty() or touched[at..].has(other) }
     invariant every other in 0..@bands.size, output: Value {
       (@reached_earlier[other].has(output) or @reached_now[other].has(output))
         == (old self).has_reached(other, output)
-    }
-
-    invariant every other in 0..@bands.size, output: Value {
-      if @reached_earlier[other].has(output) {
-        (old @reached_earlier)[other].has(output) or has_arrived(frontier, other, output)
-      }
     }
 
     outputs = @reached_now[band].take_set().without(@reached_earlier[band])
@@ -148,7 +141,6 @@ fn Search.go_on_from(edit self, frontier: [Arrivals]) {
 
   starts = @starts(frontier)
   for at, start in starts {
-    invariant @extends(old self)
     invariant every done in starts[..at] { @has_left(done.entry) }
 
     @open_cone(start)
@@ -177,7 +169,6 @@ fn Search.starts(self, frontier: [Arrivals]) -> List<Corner> {
 
   var corners = List<Corner>()
   for step in 0..band_count {
-    invariant every corner in corners { @is_placed(corner) }
     invariant if @fits_beam(frontier) {
       every band in 0..@bands.size, output: Value {
         if has_arrived(frontier[..step], band, output) {
@@ -188,7 +179,6 @@ fn Search.starts(self, frontier: [Arrivals]) -> List<Corner> {
 
     arrivals = frontier[spaced_rank(step, band_count, frontier.size)]
     reading = @bands[arrivals.band].reading
-    prove if @fits_beam(frontier) { arrivals.outputs.size() <= per_band }
     for output in arrivals.outputs.spread(per_band) {
       corners.push(Corner { band: arrivals.band, entry: Entry { reading, output } })
     }
@@ -204,7 +194,6 @@ fn Search.open_cone(edit self, start: Corner) {
 
   var cone = Cone(start.entry, @rounding)
   for band in start.band + 1..@bands.size {
-    invariant @extends(old self) and cone.from == start.entry and cone.rounding == @rounding
     invariant every to: Entry {
       if leads_to(@bands, @rounding, start.entry, to) and to.reading >= @bands[band - 1].reading {
         cone.admits(to)

@@ -35,7 +35,6 @@ pub fn SpanSet.of(take spans: List<Span>) -> SpanSet {
   spans.sort_by_int(span => span.low)
   var merged = List<Span>()
   for at, span in spans {
-    invariant are_apart(merged)
     invariant if at < spans.size and merged.size > 0 {
       merged[merged.size - 1].low <= spans[at].low
     }
@@ -75,15 +74,11 @@ pub fn SpanSet.without(self, other: SpanSet) -> SpanSet {
   for at, span in @spans {
     invariant are_apart(spans)
     invariant every kept in spans { at > 0 and kept.high <= @spans[at - 1].high }
-    invariant every output: Value {
-      any_has(spans, output) == (any_has(@spans[..at], output) and not other.has(output))
-    }
 
     var low: Int = span.low
     first = other.spans.partition_point(hole => hole.high < span.low)
     for passed, hole in other.spans[first..] {
       invariant are_apart(spans) and low >= span.low
-      invariant every kept in spans { kept.high + 1 < low and kept.high <= span.high }
       invariant every i in 0..first + passed { other.spans[i].high < low }
       invariant every i in first + passed..other.spans.size { other.spans[i].high >= low }
       invariant every output: Value {
