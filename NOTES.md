@@ -14,7 +14,8 @@
 2. The output never falls as the reading rises, even between my readings.
 3. The table fits in the instrument, and its entries are whole numbers at my readings.
 4. My tolerances are never widened. If no table is found, I'm told so and get none.
-5. I'm only told that no shorter table exists when that's true.
+5. I'm only told that no shorter table exists when that's true. The same goes for every other
+   statement of how many entries my tolerances need, and for being told that no table exists.
 6. The measurements that are said to force a bend really do. The three around "any segment through"
    force every table to bend between the outer two. The one before "without this entry" forces the
    bend given the entries on either side of it. Unless no shorter table exists, I'm also told that

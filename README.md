@@ -71,21 +71,40 @@ Tolerances that are millions of steps wide take some 15 seconds, and a million r
 20 seconds and 500 MB. The worst input that we could devise took 1 GB, and a smaller beam cuts that.
 
 ## What's proved, and what isn't
-Proved, for every input:
+Here a table always has whole-number entries at supplied readings, including the first and the last,
+and is looked up by the formula above. One with entries between your readings might be shorter.
+The proofs start from the measurements and the options as they were parsed. They cover every run
+that ends normally, and don't rule out a panic or running out of memory. src/rules.stet and
+src/promises.stet define their terms.
+
+Proved, for every input and every beam:
 - The lookup that the program models follows the formula above, and a table's output never falls
   anywhere from its first entry to its last.
-- A cone keeps exactly the segments whose rounded outputs are inside the intervals that it was given.
-- No single segment can meet three measurements that are named after "any segment through", and the
-  bound that's worked out for them is true. That they're the right three for the bend is only tested.
-- Two measurements that are said to conflict are in the input, and do conflict.
+- "No shorter table exists", "None has fewer than N", "no table fits" and "no table exists" are only
+  said when they're true of your measurements and rounding. After "these tolerances need N" or "need
+  N to M", no table has fewer than N entries. Two measurements that are found to conflict are in the
+  input, and do conflict.
+- The output begins with the table that passed the check below: its title, a line for each entry in
+  order, and the statement about shorter tables. Once the input has been read, the exit code is 0
+  just when the output was written.
+- The three measurements that are found for "any segment through" are in the input and lie on both
+  sides of the bend. Every table that meets them has an entry between the outer two, and the bound
+  that's worked out for them is true.
+- The measurement that's found for "without this entry" is in the input, and the table without that
+  entry gives the output that's found, which misses it. That says nothing about other tables.
 
 Checked on every run, with a proof that no table is shown without the check: its entries are in
-order, are at supplied readings and are within the size limit, and its rounded output is inside every
-interval as it was supplied.
+order, are at supplied readings and are within the size limit that you gave, and its output, under
+the rounding that you gave, is inside every interval as it was supplied. When a refusal says how many
+entries are enough, a table of that size has passed the same check, apart from the size limit.
 
 Only tested:
-- That the search finds a table when there is one, that "No shorter table exists" and the other
-  statements about size are true, and that the smallest margin of a full search is as large as it can
-  be (to within 1%). These are compared with a brute-force model on small inputs.
-- Reading the CSV and the options, the list of margins, what's said after "without this entry", and
-  the printed text. test/large.py, which needs Python 3, checks the printed tables of large inputs.
+- That the search always ends with a table when there is one, that a full search says "No shorter
+  table exists" and not something weaker, and that its smallest margin is as large as it can be (to
+  within 1%). These are compared with a brute-force model on small inputs. The first two are also
+  tried on planted tables with up to 84 measurements and values up to 3 * 10^17.
+- Reading the CSV and the options, and passing a refusal's words on to standard error.
+- The list of margins, that a bend is explained by the measurements that miss by the most, and the
+  printing of margins, bends and the two measurements in a conflict. That includes the warning that a
+  shorter table may not need a bend. The printed text is read back and compared with the model, and
+  test/large.py, which needs Python 3, checks it on large inputs.
