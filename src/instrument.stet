@@ -67,6 +67,12 @@ pub data Table { entries: List<Entry>, rounding: Rounding }
   where entries.size > 0 and is_chain(entries)
 
 pub fn Table.covers(self, reading: Value) -> Bool {
+  // What counts as a good table rests on this, so it's pinned down in other words.
+  claim result
+    == (@entries.any(entry => entry.reading <= reading)
+      and @entries.any(entry => entry.reading >= reading))
+
+  proof chain_is_ordered(@entries)
   @entries[0].reading <= reading <= @entries[@entries.size - 1].reading
 }
 

@@ -1,7 +1,5 @@
 // Three measurements that no single segment can meet, so that every table bends between them.
-import ./instrument {
-  Entry, Rounding, Table, Value, chain_is_ordered, follows_segment, gives, is_segment,
-}
+import ./instrument { Entry, Rounding, Table, Value, follows_segment, gives, is_segment }
 import ./measurements { Measurement }
 import ./rules { line_meets, meets }
 import ./spans { Span }

@@ -4,9 +4,7 @@ part search_proof
 
 import ./bands { readings_rise }
 import ./cone { Cone }
-import ./instrument {
-  Entry, Rounding, Table, Value, chain_is_ordered, gives, interpolate, is_segment,
-}
+import ./instrument { Entry, Rounding, Table, Value, interpolate, is_segment }
 import ./measurements { Measurement }
 import ./rules { is_good, line_meets, needs_entries }
 import ./spans { Pile, Span, SpanSet, spaced_rank }
