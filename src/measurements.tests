@@ -1,3 +1,5 @@
+import ./samples { Steps, walk }
+
 fn complaint(rows: Str) -> Text {
   _ = parse("reading,lowest,highest\n{rows}") catch e { return "{e}" }
   "accepted"
@@ -22,3 +24,41 @@ test "a bad row is refused with its line" {
 
 expect parse("") fails NoMeasurements {}
 expect parse("reading,lowest,highest\n") fails NoMeasurements {}
+
+// What someone may type in a column of notes.
+table Note   | cell: Str        | is_csv: Bool {
+  empty      | ""               | true
+  word       | "cold"           | true
+  with_comma | `"a, b, c, d"`   | true
+  two_lines  | "\"a, b\nc, d\"" | true
+  ditto      | `"`              | false
+  unclosed   | `"old`           | false
+  inches     | `5"`             | false
+}
+
+type Column = Int where 0 <= it <= 3
+
+fn sheet_line(take cells: List<Text>, column: Column, note: Note) -> Text {
+  cells.insert(column, note.cell)
+  cells.join(",") + "\n"
+}
+
+test "whatever the notes say, every measurement is read or the input is refused" (
+  steps: Steps,
+  notes: [Note; 11],
+  column: Column,
+) {
+  given = walk(steps)
+  var sheet = sheet_line(["reading", "lowest", "highest"], column, notes[0])
+  for at, one in given {
+    cells = [one.reading, one.lowest, one.highest].map(value => "{value}")
+    sheet.add(sheet_line(cells, column, notes[at + 1]))
+  }
+
+  found = parse(sheet) catch _ {
+    expect notes[..=given.size].any(note => not note.is_csv)
+    return
+  }
+
+  expect found == given
+}
