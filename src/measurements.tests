@@ -12,6 +12,17 @@ test "columns are found by name, and others are ignored" {
   ]
 }
 
+test "blank lines, spaces and other columns don't get good input refused" {
+  expect parse(
+    each(
+      "reading,lowest,highest\n1,2,3\n  \n",
+      "\t\nreading,lowest,highest\n1,2,3\n",
+      "reading, lowest, highest, note\n1, 2, 3, \"cold, damp\"\n",
+      "reading,lowest,unit,highest,unit\n1,2,mg,3,mg\n",
+    )
+  ) == [Measurement { reading: 1, lowest: 2, highest: 3 }]
+}
+
 test "a bad row is refused with its line" {
   expect complaint("0,0,0\n1,5,4") == "the lowest output is above the highest, on line 3"
   expect complaint("1,2.5,4") == "lowest: must be a whole number, on line 2"
