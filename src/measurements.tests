@@ -73,3 +73,47 @@ test "whatever the notes say, every measurement is read or the input is refused"
 
   expect found == given
 }
+
+table Space | text: Str {
+  absent    | ""
+  spaces    | "  "
+  tab       | "\t"
+}
+
+// How a line is typed, none of which should matter.
+data Typing { blank_line_before: Space?, padding: Space, is_quoted: Bool, ends_in_cr_lf: Bool }
+
+fn Typing.line(self, cells: [Text]) -> Text {
+  ending = if @ends_in_cr_lf { "\r\n" } else { "\n" }
+  quote = if @is_quoted { "\"" } else { "" }
+  typed = cells.map(cell => "{@padding.text}{quote}{cell}{quote}{@padding.text}").join(",")
+  blank = if @blank_line_before is some(space) { "{space.text}{ending}" } else { "" }
+  blank + typed + ending
+}
+
+type OtherName = unit | note
+type OtherColumns = List<(Column, OtherName)> where it.size <= 3
+
+test "blank lines, spaces and other columns change nothing" (
+  steps: Steps,
+  typings: [Typing; 11],
+  others: OtherColumns,
+) {
+  given = walk(steps)
+  var names: List<Text> = ["reading", "lowest", "highest"]
+  for (column, other) in others { names.insert(column, other.name) }
+  var sheet = typings[0].line(names)
+  for at, one in given {
+    var cells = [one.reading, one.lowest, one.highest].map(value => "{value}")
+    for (column, _) in others { cells.insert(column, "7") }
+    sheet.add(typings[at + 1].line(cells))
+  }
+
+  expect parse(sheet) == given
+}
+
+test "a column that's needed can't come twice, since one of its tolerances would be lost" {
+  name = each("reading", "lowest", "highest")
+  spelling = each("{name}", " {name}", "\"{name}\"")
+  expect parse("reading,lowest,highest,{spelling}\n1,2,3,2\n") fails _
+}
