@@ -30,7 +30,8 @@
   from any straight segment. If there are no such three, as when rounding or whole-number corners
   force it, it's explained by the measurement that would be missed most without that entry.
 - One distinct reading gives a table of one entry. Input with no measurements is refused.
-- Other CSV columns, blank lines and spaces around a cell are ignored.
+- Other CSV columns, blank lines and spaces around a cell are ignored. A second `reading`, `lowest`
+  or `highest` column is refused.
 - A quoted cell that runs over several lines is refused if it has as many commas as a row, since two
   stray quotes, such as ditto marks, may have hidden a measurement in it.
 - The default beam is 2^25 divided by the number of distinct readings, kept from 64 to 65,536.

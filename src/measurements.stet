@@ -14,6 +14,12 @@ NoMeasurements is Shown {
   fn text(self) -> LogLine { "there are no measurements" }
 }
 
+pub data RepeatedColumn { name: Text }
+
+RepeatedColumn is Shown {
+  fn text(self) -> LogLine { "two columns are called {@name}" }
+}
+
 pub data HiddenRow { line: Size }
 
 HiddenRow is Shown {
@@ -27,6 +33,26 @@ pub fn Measurement.margin(self, output: Value) -> Int {
   claim (result >= 0) == (@lowest <= output <= @highest)
 
   min(output - @lowest, @highest - output)
+}
+
+// Empties the blank lines and drops the spaces around quoted cells. Lines keep their numbers.
+fn tidied(text: Str) -> Text {
+  var lines = ""
+  for line in text.lines() {
+    if not line.is_blank() { lines.add(line) }
+    lines.push('\n')
+  }
+
+  csv.repair(lines, ',', csv.Leniency { trim_around_quotes: true })
+}
+
+// Other columns may share a name, but a second one of ours would be ignored with its tolerances.
+fn refuse_repeated_columns(text: Str) {
+  var header = csv.reader(text, ',')
+  if not header.next() { fail NoMeasurements {} }
+  for name in csv.column_names<Measurement>() {
+    if header.row.count(cell => cell.trim() == name) > 1 { fail RepeatedColumn { name } }
+  }
 }
 
 // Two stray quotes in a column, such as ditto marks, join their rows into one that's valid CSV. The
@@ -43,9 +69,16 @@ fn refuse_hidden_rows(text: Str) {
 pub fn parse(text: Str) -> List<Measurement> {
   claim if succeeds { result.size > 0 }
 
-  if text.is_blank() { fail NoMeasurements {} }
-  measurements = csv.decode<Measurement>(text, ',', csv.RecordOptions { trim_cells: true })
-  refuse_hidden_rows(text)
+  tidy = tidied(text)
+  refuse_repeated_columns(tidy)
+  options = csv.Options {
+    header_rules: csv.HeaderRules { duplicate_names: :first },
+    max_row_bytes: tidy.size,
+  }
+
+  measurements =
+    csv.decode_with<Measurement>(tidy, options, records: csv.RecordOptions { trim_cells: true })
+  refuse_hidden_rows(tidy)
   if measurements.is_empty() { fail NoMeasurements {} }
   measurements
 }

@@ -37,14 +37,15 @@ expect parse("") fails NoMeasurements {}
 expect parse("reading,lowest,highest\n") fails NoMeasurements {}
 
 // What someone may type in a column of notes.
-table Note   | cell: Str        | is_csv: Bool {
-  empty      | ""               | true
-  word       | "cold"           | true
-  with_comma | `"a, b, c, d"`   | true
-  two_lines  | "\"a, b\nc, d\"" | true
-  ditto      | `"`              | false
-  unclosed   | `"old`           | false
-  inches     | `5"`             | false
+table Note     | cell: Str        | is_csv: Bool {
+  empty        | ""               | true
+  word         | "cold"           | true
+  with_comma   | `"a, b, c, d"`   | true
+  two_lines    | "\"a, b\nc, d\"" | true
+  ditto        | `"`              | false
+  spaced_ditto | ` "`             | false
+  unclosed     | `"old`           | false
+  inches       | `5"`             | false
 }
 
 type Column = Int where 0 <= it <= 3
@@ -115,5 +116,5 @@ test "blank lines, spaces and other columns change nothing" (
 test "a column that's needed can't come twice, since one of its tolerances would be lost" {
   name = each("reading", "lowest", "highest")
   spelling = each("{name}", " {name}", "\"{name}\"")
-  expect parse("reading,lowest,highest,{spelling}\n1,2,3,2\n") fails _
+  expect parse("reading,lowest,highest,{spelling}\n1,2,3,2\n") fails RepeatedColumn { .. }
 }
