@@ -77,6 +77,16 @@ test "prints no table when none meets the tolerances" with scenarios {
   })
 }
 
+test "a loose first tolerance doesn't cost an entry" with scenarios {
+  rows = each(
+    "0,-999999999,100\n1000,1998,2002\n2000,3998,4002\n3000,5998,6002\n",
+    "0,0,900000\n1,1100001,1100001\n2,2100000,2100000\n",
+  )
+  with_tool(() => {
+    expect run_command("-n 2 -r down", input: header + rows).stdout.starts_with("Table: 2 entries")
+  })
+}
+
 test "a thinned search says no more than it knows" with scenarios {
   line = header + "0,0,90\n1,110,110\n2,210,210\n"
   with_tool(() => {
