@@ -81,3 +81,28 @@ test "a thinned search of wide tolerances finds a table, and never rules out a p
   )
   expect bends.explain(found.lookup, given).size == entries.size - 2
 }
+
+// A measurement of a made-up line, whose tolerance may be any number of digits wide on each side.
+data Stop { thousandths: Extent, digits_below: Digits, digits_above: Digits }
+type Stops = List<Stop> where 3 <= it.size <= 12
+
+test "a straight table with a step to spare is found, however the tolerances differ" (
+  stops: Stops,
+  rise: Extent,
+  run_digits: Digits,
+  rise_digits: Digits,
+  rounding: Rounding,
+) {
+  readings = stops.map(stop => stop.thousandths * 10.pow(run_digits)).sorted()
+  from = Entry { reading: readings[0], output: -7 }
+  to = Entry { reading: readings[readings.size - 1], output: rise * 10.pow(rise_digits) - 8 }
+  var given = List<Measurement>()
+  for at, stop in stops {
+    output = model.output_at([from, to], rounding, readings[at])
+    given.push(
+      measured(readings[at], output - 10.pow(stop.digits_below), output + 10.pow(stop.digits_above))
+    )
+  }
+
+  expect calibrate(given, rounding, 99, 128).lookup.entries.size <= 2
+}
