@@ -104,6 +104,10 @@ pub fn Cone.is_closed(self) -> Bool {
   not @lower.is_below(@upper)
 }
 
+// A lower start makes both edges steeper, and the one that a nearer band set gains more. So this
+// says which way to move the start, to open a closed cone or to widen an open one.
+pub fn Cone.widens_from_a_lower_start(self) -> Bool { @upper.run < @lower.run }
+
 // Returns the highest output at `reading` whose segment is on the lower side of `edge`.
 fn Cone.highest_under(self, edge: Slope, reading: Value) -> i128 {
   require reading > @from.reading

@@ -105,7 +105,7 @@ test "a thinned search says no more than it knows" with scenarios {
 test "a bend that only the thinning caused isn't said to be forced" with scenarios {
   line = header + "0,0,900000\n1,1100001,1100001\n2,2100000,2100000\n"
   with_tool(() => {
-    expect run_command("-n 3 -r down", input: line).stdout.ends_with(
+    expect run_command("-n 3 -r down --beam 4", input: line).stdout.ends_with(
       "    without this entry the table gives 1273242. A shorter table may not need this bend.\n"
     )
     expect run_command("-n 3 -r down --beam 900001", input: line).stdout

@@ -2,6 +2,7 @@
 // corner that the round before was the first to reach, and collects the corners where those end.
 part search_proof
 
+import ./aim
 import ./bands { readings_rise }
 import ./cone { Cone }
 import ./instrument { Entry, Rounding, Table, Value, interpolate, is_segment }
@@ -177,7 +178,8 @@ fn Search.starts(self, frontier: [Arrivals]) -> List<Corner> {
 
     arrivals = frontier[spaced_rank(step, band_count, frontier.size)]
     reading = @bands[arrivals.band].reading
-    for output in arrivals.outputs.spread(per_band) {
+    ahead = @bands[arrivals.band + 1..]
+    for output in aim.sample(arrivals.outputs, per_band, reading, ahead, @rounding) {
       corners.push(Corner { band: arrivals.band, entry: Entry { reading, output } })
     }
   }

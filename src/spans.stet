@@ -28,6 +28,12 @@ pub fn SpanSet.new() -> SpanSet { SpanSet { spans: [] } }
 
 pub fn SpanSet.size(self) -> Int { @spans.sum(span => span.size()) }
 
+// Returns the set's lowest output that's at least `bound`.
+pub fn SpanSet.first_from(self, bound: Value) -> Value? {
+  span = try @spans.get(@spans.partition_point(one => one.high < bound))
+  max(span.low, bound)
+}
+
 // Takes spans in any order, which may overlap.
 pub fn SpanSet.of(take spans: List<Span>) -> SpanSet {
   claim every output: Value { result.has(output) == any_has(old spans, output) }
