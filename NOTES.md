@@ -7,6 +7,10 @@
   zero, or stores a rounded slope isn't modeled.
 - **What does it do outside the table?** Nothing is assumed. A table has an entry at the first and at
   the last supplied reading, and both count toward the size limit.
+- **Is a short table enough, or must it be the shortest?** The spec asks for few corners, so a large
+  search is sampled, and says so. It can then refuse a size limit that some table meets: 30,000 noisy
+  readings that 6 entries fit have been given 8. Trying every corner would never do that, but can
+  take more time and memory than the machine has.
 
 ## Rules that must always hold
 1. At every reading that I supplied, the output is inside my interval, after the instrument's

@@ -62,13 +62,17 @@ has, or names two measurements that no table can meet.
 ## How it searches
 From each corner it narrows a cone of slopes, one reading at a time, and notes the whole-number
 corners where a segment can end. It goes on from all of those, so the first chain to reach the last
-reading is the shortest. Where there are more corners than the beam, it tries an even sample, and
-then says that a shorter table may exist unless it can still rule that out. Last, it repeats the
-search with *narrower* tolerances, for the table of that size with the most room to spare.
+reading is the shortest. Where there are more corners than the beam, it tries a sample: some evenly
+spaced, and some aimed at the tolerances ahead. It then says that a shorter table may exist, unless
+it can still rule that out. Last, it repeats the search with *narrower* tolerances, to find a table
+of that size with more room to spare. Those searches may be sampled too, so even after "No shorter
+table exists", another table of that size may have wider margins.
 
-A few thousand readings with tolerances of a few steps are searched in full, in under a second.
-Tolerances that are millions of steps wide take some 15 seconds, and a million readings take about
-20 seconds and 500 MB. The worst input that we could devise took 1 GB, and a smaller beam cuts that.
+Up to about 3,000 readings with tolerances of a few steps are usually searched in full, in under a
+second. Tolerances that are millions of steps wide take some 15 seconds, and a million readings take
+about 20 seconds and 500 MB. At the default beam, the worst input that we could devise took 1 GB.
+With wide tolerances, time and memory grow with the beam, and one in the billions can use up the
+machine's memory.
 
 ## What's proved, and what isn't
 Here a table always has whole-number entries at supplied readings, including the first and the last,
@@ -100,10 +104,13 @@ entries are enough, a table of that size has passed the same check, apart from t
 
 Only tested:
 - That the search always ends with a table when there is one, that a full search says "No shorter
-  table exists" and not something weaker, and that its smallest margin is as large as it can be (to
-  within 1%). These are compared with a brute-force model on small inputs. The first two are also
-  tried on planted tables with up to 84 measurements and values up to 3 * 10^17.
-- Reading the CSV and the options, and passing a refusal's words on to standard error.
+  table exists" and not something weaker, and that when no search is sampled, the smallest margin is
+  as large as it can be (to within 1%). These are compared with a brute-force model on small inputs.
+  The first two are also tried on planted tables with up to 84 measurements and values up to
+  3 * 10^17.
+- That a beam of 128 finds a straight table whenever one has a step to spare at every measurement.
+- Reading the CSV, including that no row is lost, reading the options, and passing a refusal's words
+  on to standard error.
 - The list of margins, that a bend is explained by the measurements that miss by the most, and the
   printing of margins, bends and the two measurements in a conflict. That includes the warning that a
   shorter table may not need a bend. The printed text is read back and compared with the model, and
