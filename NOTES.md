@@ -1,16 +1,7 @@
 # Notes
 
 ## Open questions
-- **How does the instrument round?** The spec doesn't say, so the user has to, and there's no
-  default. The instrument is taken to round the *rise* from the entry on the left: down, up, or to
-  the nearest with halves going up. One that rounds halves to even, rounds a negative output toward
-  zero, or stores a rounded slope isn't modeled.
-- **What does it do outside the table?** Nothing is assumed. A table has an entry at the first and at
-  the last supplied reading, and both count toward the size limit.
-- **Is a short table enough, or must it be the shortest?** The spec asks for few corners, so a large
-  search is sampled, and says so. It can then refuse a size limit that some table meets: 30,000 noisy
-  readings that 6 entries fit have been given 8. Trying every corner would never do that, but can
-  take more time and memory than the machine has.
+None.
 
 ## Rules that must always hold
 1. At every reading that I supplied, the output is inside my interval, after the instrument's
@@ -23,10 +14,31 @@
 6. The measurements that are said to force a bend really do. The three around "any segment through"
    force every table to bend between the outer two. The one before "without this entry" forces the
    bend given the entries on either side of it. Unless no shorter table exists, I'm also told that
-   a shorter one may not need that bend.
+   a shorter one may not need that bend. With a guard, all of this is about the narrowed intervals,
+   and the tables that keep the guard.
+7. A table keeps the guard that's printed with it. The guard that I ask for is never quietly lowered.
+8. Every guard that I'm offered can be had in the entries stated. I'm told that no shorter table or
+   wider guard is possible only when that's true.
 
 ## Other rules
-- The table is the shortest that was found, even if the instrument has room for more entries.
+- I must name the rounding, and there's no default. The instrument is taken to round the *rise* from
+  the entry on the left. One that rounds halves to even, rounds a negative output toward zero, or
+  stores a rounded slope isn't modeled.
+- Nothing is assumed outside the table. It has an entry at the first and at the last supplied
+  reading, and both count toward the size limit.
+- A short table is enough, if I'm told that a shorter one may exist. So a large search is sampled,
+  and can refuse a size limit that some table meets. The beam has no cap.
+- Without `--guard`, the table is the shortest that was found, even if the instrument has room for
+  more entries.
+- Where no search is sampled, every answer about guards is exact and certain. Otherwise, with the
+  same input and other options, `--guard most` succeeds whenever a plain run does and keeps at least
+  the plain table's guard, `--guard G` succeeds for every G up to what `most` finds, and the last
+  row of `--sizes` agrees with `most`.
+- For each row of `--sizes`, asking for its guard with the same other options gives a table of at
+  most its entries.
+- Whatever a plain run refuses is refused in the same words with `--guard` or `--sizes`, even if a
+  sampled search with a guard might have been luckier.
+- `--guard most` takes at most a few times as long as a plain run.
 - In seeking room to spare, an interval that's too narrow for the margin being tried is held to its
   middle, so one exact measurement doesn't leave the others on their edges.
 - Equal margins are listed by rising reading, and each repeat of a reading has its own row.
