@@ -5,27 +5,13 @@ import ./instrument { Entry, Rounding }
 import ./measurements { Measurement }
 import ./search { Beam }
 
-fn half_width(one: Measurement) -> Int { (one.highest - one.lowest) / 2 }
-
-// Takes `margin` off both ends of the interval. One that's too narrow for that keeps its middle.
-fn narrowed(one: Measurement, margin: Int) -> Measurement {
-  require margin >= 0
-  claim result.reading == one.reading
-  claim one.lowest <= result.lowest and result.highest <= one.highest
-
-  cut = min(margin, half_width(one))
-  Measurement { ..one, lowest: one.lowest + cut, highest: one.highest - cut }
-}
-
 fn chain_with_margin(
   measurements: [Measurement],
   margin: Int,
   rounding: Rounding,
   beam: Beam,
 ) -> List<Entry>? {
-  tightened = bands.tighten(
-    measurements.map(one => narrowed(one, margin))
-  ) catch bands.Conflict(_) {
+  tightened = bands.tighten(measurements.map(one => one.narrowed(margin))) catch bands.Conflict(_) {
     return none
   }
 
@@ -39,7 +25,7 @@ pub fn center(
   rounding: Rounding,
   beam: Beam,
 ) -> List<Entry> {
-  widest = measurements.map(half_width).max() else panic("a chain has measurements")
+  widest = measurements.map(one => one.half_width()).max() else panic("a chain has measurements")
   var best = entries, achieved = 0, ceiling = widest
   while ceiling - achieved > achieved / 100 {
     margin = achieved + (ceiling - achieved).ceil_div(2)

@@ -35,6 +35,18 @@ pub fn Measurement.margin(self, output: Value) -> Int {
   min(output - @lowest, @highest - output)
 }
 
+pub fn Measurement.half_width(self) -> Int { (@highest - @lowest) / 2 }
+
+// Takes `margin` off both ends of the interval. One that's too narrow for that keeps its middle.
+pub fn Measurement.narrowed(self, margin: Int) -> Measurement {
+  require margin >= 0
+  claim result.reading == @reading
+  claim @lowest <= result.lowest and result.highest <= @highest
+
+  cut = min(margin, @half_width())
+  Measurement { ..self, lowest: @lowest + cut, highest: @highest - cut }
+}
+
 // Empties the blank lines and drops the spaces around quoted cells. Lines keep their numbers.
 fn tidied(text: Str) -> Text {
   var lines = ""

@@ -118,3 +118,10 @@ test "a column that's needed can't come twice, since one of its tolerances would
   spelling = each("{name}", " {name}", "\"{name}\"")
   expect parse("reading,lowest,highest,{spelling}\n1,2,3,2\n") fails RepeatedColumn { .. }
 }
+
+test "narrowing stops at the middle, which is two outputs if the width is odd" {
+  odd = Measurement { reading: 1, lowest: -4, highest: 1 }
+  expect odd.half_width() == 2
+  expect odd.narrowed(1) == Measurement { reading: 1, lowest: -3, highest: 0 }
+  expect odd.narrowed(each(2, 99)) == Measurement { reading: 1, lowest: -2, highest: -1 }
+}
