@@ -17,7 +17,7 @@ pub data Calibration { lookup: Table, lower_bound: Int }
 
 pub fn Calibration.is_shortest(self) -> Bool { @lower_bound >= @lookup.entries.size }
 
-fn is_acceptable(lookup: Table, measurements: [Measurement]) -> Bool {
+pub fn is_acceptable(lookup: Table, measurements: [Measurement]) -> Bool {
   claim result == is_good(lookup, measurements)
 
   readings = Set.of(measurements.map(one => one.reading))

@@ -2,6 +2,7 @@
 // no longer and has more room to spare, by searching again with the tolerances made narrower.
 import ./bands
 import ./instrument { Entry, Rounding }
+import ./margins { largest_half_width }
 import ./measurements { Measurement }
 import ./search { Beam }
 
@@ -25,8 +26,7 @@ pub fn center(
   rounding: Rounding,
   beam: Beam,
 ) -> List<Entry> {
-  widest = measurements.map(one => one.half_width()).max() else panic("a chain has measurements")
-  var best = entries, achieved = 0, ceiling = widest
+  var best = entries, achieved = 0, ceiling = largest_half_width(measurements)
   while ceiling - achieved > achieved / 100 {
     margin = achieved + (ceiling - achieved).ceil_div(2)
     if chain_with_margin(measurements, margin, rounding, beam) is some(chain)

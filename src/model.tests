@@ -72,3 +72,37 @@ pub fn fewest_entries(given: [Measurement], rounding: Rounding) -> Int? {
     .map(pair => pair.1)
     .min()
 }
+
+fn half_width(one: Measurement) -> Int { (one.highest - one.lowest).floor_div(2) }
+
+fn keeps_guard_at(one: Measurement, output: Int, guard: Int) -> Bool {
+  margin = min(output - one.lowest, one.highest - output)
+  margin >= guard or margin >= half_width(one)
+}
+
+pub fn keeps_guard(given: [Measurement], entries: [Entry], rounding: Rounding, guard: Int) -> Bool {
+  given.any(one => half_width(one) >= guard)
+    and given.all(one => keeps_guard_at(one, output_at(entries, rounding, one.reading), guard))
+}
+
+// Each row with just the outputs that keep the guard.
+pub fn with_guard(given: [Measurement], guard: Int) -> List<Measurement> {
+  given.map(one => {
+    var kept = List<Int>()
+    for output in one.lowest..=one.highest {
+      if keeps_guard_at(one, output, guard) { kept.push(output) }
+    }
+
+    Measurement { ..one, lowest: kept[0], highest: kept[kept.size - 1] }
+  })
+}
+
+// Item G is the fewest entries that keep a guard of G. It ends where no table keeps the guard.
+pub fn fewest_by_guard(given: [Measurement], rounding: Rounding) -> List<Int> {
+  var counts = List<Int>()
+  while given.any(one => half_width(one) >= counts.size) {
+    counts.push(fewest_entries(with_guard(given, counts.size), rounding) else break)
+  }
+
+  counts
+}

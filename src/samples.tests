@@ -23,6 +23,20 @@ type Climb = Int where -1 <= it <= 5
 pub data Step { gap: Gap, climb: Climb, width: Width }
 pub type Steps = List<Step> where 1 <= it.size <= 10
 
+// A curve whose tolerances leave room for guards. Every third reading is measured twice.
+pub fn roomy_walk(steps: Steps) -> List<Measurement> {
+  var given = List<Measurement>()
+  for at, one in walk(steps) {
+    room = 2 * (one.highest - one.lowest)
+    given.push(measured(one.reading, 2 * one.lowest - room, 2 * one.highest + 1 - at % 2))
+    if at % 3 == 2 {
+      given.push(measured(one.reading, 2 * one.lowest - 3, 2 * one.lowest + 4))
+    }
+  }
+
+  given.reversed()
+}
+
 pub fn walk(steps: Steps) -> List<Measurement> {
   var given = List<Measurement>(), reading = -5, lowest = -5
   for step in steps {

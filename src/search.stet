@@ -13,7 +13,7 @@ import ./spans { Pile, Span, SpanSet, spaced_rank }
 // The most corners that a round opens a cone at. That's at least both ends of two bands.
 pub type Beam = Int where it >= 4
 
-pub data Chain { entries: List<Entry>, lower_bound: Int }
+pub data Chain { entries: List<Entry>, lower_bound: Int, is_sampled: Bool }
 
 // A whole-number output in the band with this index.
 data Corner { band: Size, entry: Entry }
@@ -81,7 +81,7 @@ pub fn find_chain(bands: [Measurement], rounding: Rounding, beam: Beam) -> Chain
   }
 
   end = search.reached_now[bands.size - 1].take_set().spans[0].low
-  Chain { entries: search.trace_back(rounds, end), lower_bound }
+  Chain { entries: search.trace_back(rounds, end), lower_bound, is_sampled: not is_exhaustive }
 }
 
 fn Search.reach(edit self, band: Size, outputs: Span) {

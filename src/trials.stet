@@ -1,0 +1,102 @@
+// A table keeps a guard just when it meets the tolerances with that guard taken off. So each guard
+// is tried by an ordinary search, and this holds what the searches so far have shown.
+import ./bands
+import ./bends
+import ./calibrate { Calibration, is_acceptable }
+import ./instrument { Entry, Rounding, Table }
+import ./margins { guard_of, largest_half_width }
+import ./measurements { Measurement }
+import ./search { Beam, Chain }
+
+// `chain` is none if no table of any size keeps the guard.
+data Trial { guard: Int, chain: Chain? }
+
+// Entries that are proposed for a guard. That's the guard that was searched for, even if they
+// happen to keep more, so that asking for it repeats the search and finds them again.
+pub data Offer { guard: Int, entries: List<Entry> }
+
+pub type Trials {
+  measurements: [Measurement],
+  rounding: Rounding,
+  beam: Beam?,
+  largest_guard: Int,
+  done: List<Trial>,
+}
+
+// Starts from the plain table, so that a sampled search can't end with less than that gives.
+pub fn Trials.new(plain: Calibration, measurements: [Measurement], beam: Beam?) -> Trials {
+  chain = Chain {
+    entries: plain.lookup.entries,
+    lower_bound: plain.lower_bound,
+    is_sampled: not plain.is_shortest(),
+  }
+
+  Trials {
+    measurements,
+    rounding: plain.lookup.rounding,
+    beam,
+    largest_guard: largest_half_width(measurements),
+    done: [Trial { guard: 0, chain }, Trial { guard: guard_of(plain.lookup, measurements), chain }],
+  }
+}
+
+fn Trials.search_with(self, guard: Int) -> Chain? {
+  if guard > @largest_guard { return none }
+  narrowed = @measurements.map(one => one.narrowed(guard))
+  tightened = bands.tighten(narrowed) catch bands.Conflict(_) { return none }
+  chain = search.find_chain(tightened, @rounding, @beam else search.default_beam(tightened.size))
+  Chain { ..chain, entries: bends.drop_needless(chain.entries, tightened, @rounding) }
+}
+
+pub fn Trials.attempt(edit self, guard: Int) {
+  @done.push(Trial { guard, chain: @search_with(guard) })
+}
+
+fn Trial.fits(self, max_entries: Int) -> Bool {
+  @chain is some(chain) and chain.entries.size <= max_entries
+}
+
+fn Trial.is_sampled(self) -> Bool { @chain is some(chain) and chain.is_sampled }
+
+fn Trial.offer(self) -> Offer {
+  Offer { guard: @guard, entries: @chain?.entries else panic("only a trial that fits is offered") }
+}
+
+// Bisects for the widest guard that fits. A table that was found already has to fit.
+pub fn Trials.widen(edit self, max_entries: Int) -> Offer {
+  loop {
+    best = @done.filter(trial => trial.fits(max_entries)).max_by(trial => trial.guard)
+      else panic("a table fits already")
+    @attempt(@next_guard(best) else return best.offer())
+  }
+}
+
+// Returns the guard to try above the widest that fits, or none if it's time to stop.
+fn Trials.next_guard(self, best: Trial) -> Int? {
+  if best.guard == @largest_guard { return none }
+  missed = @done.filter(trial => trial.guard > best.guard).min_by(trial => trial.guard)
+    else return @largest_guard
+
+  // Sampled searches are the slow ones, and can't promise the last 1% anyway.
+  untried = missed.guard - best.guard - 1
+  allowed = if best.is_sampled() or missed.is_sampled() { best.guard / 100 } else { 0 }
+  if untried <= allowed { return none }
+  best.guard + untried.ceil_div(2)
+}
+
+// Returns true if it's certain that no table of up to `max_entries` keeps the guard.
+pub fn Trials.rule_out(self, guard: Int, max_entries: Int) -> Bool {
+  guard > @largest_guard or @done.any(trial => {
+    trial.guard <= guard and (trial.chain is not some(chain) or chain.lower_bound > max_entries)
+  })
+}
+
+// Every offer passes this before it's given out. It goes by the measurements as they were supplied.
+pub fn Trials.checked(self, offer: Offer) -> Table {
+  lookup = Table { entries: offer.entries, rounding: @rounding }
+  if not is_acceptable(lookup, @measurements) or guard_of(lookup, @measurements) < offer.guard {
+    panic("the search proposed a table that doesn't keep its guard")
+  }
+
+  lookup
+}
