@@ -5,6 +5,7 @@ import system
 import ./bands { Conflict }
 import ./bends
 import ./calibrate { EntryLimit, TooLong, calibrate }
+import ./guards
 import ./instrument { Rounding }
 import ./margins
 import ./measurements { Measurement }
@@ -27,6 +28,7 @@ data Options {
   rounding: Rounding,  // how the instrument rounds between entries
   margin_count: MarginCount = 5,  // how many of the tightest margins to show
   beam: Beam?,  // the most corners to try for each entry (default: by the number of readings)
+  guard: guards.Request?,  // keep a margin of G at every row, or the widest that fits if G is most
 }
 
 Options is cli.Cli {
@@ -34,7 +36,8 @@ Options is cli.Cli {
   max_entries as "-n --max-entries N",
   rounding as "-r --rounding",
   margin_count as "--margins N",
-  beam as "--beam N"
+  beam as "--beam N",
+  guard as "--guard G"
 }
 
 type NotText {}
@@ -123,11 +126,21 @@ fn main() -> u8 {
     })
   }
 
-  sections = [
-    report.table_section(found, options.max_entries),
-    report.margins_section(margins.tightest(found.lookup, given, options.margin_count)),
-    report.bends_section(bends.explain(found.lookup, given), found.is_shortest()),
-  ]
+  sections = if options.guard is some(request) {
+    kept = guards.keep(request, found, given, options.max_entries, options.beam)
+    narrowed = given.map(one => one.narrowed(kept.guard))
+    [
+      report.guarded_table_section(kept, request, given, options.max_entries),
+      report.margins_section(margins.tightest(kept.lookup, given, options.margin_count)),
+      report.guarded_bends_section(bends.explain(kept.lookup, narrowed), kept.is_shortest),
+    ]
+  } else {
+    [
+      report.table_section(found, options.max_entries),
+      report.margins_section(margins.tightest(found.lookup, given, options.margin_count)),
+      report.bends_section(bends.explain(found.lookup, given), found.is_shortest()),
+    ]
+  }
 
   io.write_stdout(sections.join("\n")) catch e {
     return complain(exit_output_lost, "the output is incomplete: {e}")

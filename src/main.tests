@@ -2,10 +2,18 @@
 import server/scenarios { CommandResult, run_command }
 import ./instrument { Entry }
 import ./model
-import ./samples { Steps, measured, walk }
+import ./samples { Steps, measured, roomy_walk, walk }
 
 const header = "reading,lowest,highest\n"
 const knee = header + "0,0,0\n10,9,11\n20,20,20\n30,48,52\n40,80,80\n"
+
+const bowed = header
+  + "0,-7,7\n1066,93,107\n2108,193,207\n3124,293,307\n4106,393,407\n"
+  + "5045,493,507\n6001,593,607\n"
+
+const widening =
+  header + "0,0,0\n566,68,72\n1083,138,143\n1590,205,215\n2068,275,285\n2512,345,355\n"
+
 const punctuation = ascii_set("():,.")
 
 fn with_tool(scene: fn()) {
@@ -134,6 +142,60 @@ test "ditto marks don't hide a measurement" with scenarios {
   })
 }
 
+test "--guard most spends spare entries on margin" with scenarios {
+  expected = """
+    Table: 3 entries (room for 5), rounded to the nearest, halves up
+      reading  output
+            0      -1
+         3124     299
+         6001     599
+    No shorter table keeps a guard of 6.
+    No wider guard fits.
+
+    Tightest margins
+      reading  lowest  output  highest  margin
+            0      -7      -1        7       6
+         1066      93     101      107       6
+         2108     193     201      207       6
+         3124     293     299      307       6
+         4106     393     401      407       6
+
+    Bends (intervals narrowed by the guard)
+      At 3124: reading 3124 needs 299 to 301, but
+        any segment through reading 0 (-1 to 1) and reading 6001 (599 to 601) gives at least 311.
+
+    """
+  with_tool(() => {
+    expect run_command("-n 5 -r nearest --guard most", input: bowed)
+      == CommandResult { stdout: expected }
+  })
+}
+
+test "a guard holds for each repeat of a reading" with scenarios {
+  expected = """
+    Table: 2 entries (room for 4), rounded up
+      reading  output
+            0       0
+          200     104
+    No shorter table keeps a guard of 2.
+    No wider guard fits.
+
+    Tightest margins
+      reading  lowest  output  highest  margin
+            0      -2       0        2       2
+
+    Bends (intervals narrowed by the guard)
+      None.
+
+    """
+  with_tool(() => {
+    expect run_command(
+      "-n 4 -r up --guard most --margins 1",
+      input: header + "200,102,106\n100,46,54\n0,-2,2\n100,50,58\n",
+    ) == CommandResult { stdout: expected }
+  })
+}
+
 fn numbers_in(line: Str) -> List<Int> {
   line.words().filter_map(word => word.trim_chars(punctuation).to_int())
 }
@@ -184,6 +246,27 @@ fn expect_true_cause(
   expect model.fewest_entries([left, past, right], rounding) != 2
 }
 
+fn expect_bends(
+  section: Str,
+  given: [Measurement],
+  entries: [Entry],
+  rounding: Rounding,
+  is_shortest: Bool,
+) {
+  lines = section.lines()
+  expect lines.size == max(2 * entries.size - 3, 2)
+  for at in 1..entries.size - 1 {
+    [bend, reading, lowest, highest] = numbers_in(lines[2 * at - 1]) else panic("it has four")
+    needed = measured(reading, lowest, highest)
+    expect bend == entries[at].reading and given.has(needed)
+    expect_true_cause(lines[2 * at], needed, given, entries, at, rounding, is_shortest)
+  }
+}
+
+fn sheet_of(given: [Measurement]) -> Text {
+  header + given.map(one => "{one.reading},{one.lowest},{one.highest}\n").join("")
+}
+
 test "all that's printed with a table agrees with the model" (
   steps: Steps,
   rounding: Rounding,
@@ -191,7 +274,7 @@ test "all that's printed with a table agrees with the model" (
 ) with scenarios {
   once = walk(steps).reversed()
   given = once + [measured(once[0].reading, once[0].lowest - 1, once[0].highest + 2)]
-  input = header + given.map(one => "{one.reading},{one.lowest},{one.highest}\n").join("")
+  input = sheet_of(given)
   arguments = "-n 10 -r {rounding.name}" + if is_thinned { " --beam 4" } else { "" }
   with_tool(() => {
     run = run_command(arguments, input: input)
@@ -219,15 +302,82 @@ test "all that's printed with a table agrees with the model" (
     }
 
     expect_margins(margins_text, given, entries, rounding)
+    expect_bends(bends_text, given, entries, rounding, is_shortest)
+  })
+}
 
-    bend_lines = bends_text.lines()
-    expect bend_lines.size == max(2 * entries.size - 3, 2)
-    for at in 1..entries.size - 1 {
-      [bend, reading, lowest, highest] =
-        numbers_in(bend_lines[2 * at - 1]) else panic("it has four")
-      needed = measured(reading, lowest, highest)
-      expect bend == entries[at].reading and given.has(needed)
-      expect_true_cause(bend_lines[2 * at], needed, given, entries, at, rounding, is_shortest)
+// Reads a guarded table back and checks it against the model. `fewest` is by guard. Returns the
+// table's entries and the guard that's printed.
+fn expect_guarded(
+  output: Str,
+  given: [Measurement],
+  rounding: Rounding,
+  fewest: [Int],
+  max_entries: Int,
+  is_most: Bool,
+  is_thinned: Bool,
+) -> (List<Entry>, Int) {
+  [table_text, margins_text, bends_text] =
+    output.split_text("\n\n").list() else panic("there are three sections")
+  lines = table_text.lines()
+  size = numbers_in(lines[0])[0]
+  entries = lines[2..2 + size].map(numbers_in).map(row => Entry { reading: row[0], output: row[1] })
+  guard = numbers_in(lines[2 + size])[0]
+  expect size <= max_entries and model.is_good_table(given, entries, rounding)
+  expect model.keeps_guard(given, entries, rounding, guard)
+
+  // Only a thinned search may have doubts.
+  is_shortest = not (is_thinned and table_text.contains("A shorter"))
+  is_widest = not (is_thinned and table_text.contains("A wider"))
+  var statements = List<Text>()
+  if is_shortest {
+    expect size == fewest[guard]
+    statements.push("No shorter table keeps a guard of {guard}.")
+  } else {
+    statements.push("A shorter table may keep a guard of {guard}.")
+  }
+
+  if is_most and is_widest {
+    expect fewest[guard + 1..].all(count => count > max_entries)
+    statements.push("No wider guard fits.")
+  } else if is_most {
+    statements.push("A wider guard may fit.")
+  }
+
+  narrow = given.count(one => one.highest - one.lowest < 2 * guard)
+  if narrow > 0 {
+    statements.push("Too narrow for the guard: {narrow} of {given.size} rows.")
+  }
+
+  expect lines[2 + size..].join("\n") == statements.join("\n")
+
+  expect_margins(margins_text, given, entries, rounding)
+  expect bends_text.starts_with("Bends (intervals narrowed by the guard)\n")
+  expect_bends(bends_text, model.with_guard(given, guard), entries, rounding, is_shortest)
+  (entries, guard)
+}
+
+type Room = Int where 2 <= it <= 7
+
+test "all that's printed with a guard agrees with the model" (
+  steps: Steps,
+  rounding: Rounding,
+  max_entries: Room,
+  is_thinned: Bool,
+) with scenarios {
+  given = roomy_walk(steps)
+  fewest = model.fewest_by_guard(given, rounding)
+  input = sheet_of(given)
+  arguments = "-n {max_entries} -r {rounding.name}" + if is_thinned { " --beam 4" } else { "" }
+  with_tool(() => {
+    plain = run_command(arguments, input: input)
+    most = run_command("{arguments} --guard most", input: input)
+    if plain.exit_code != 0 {
+      expect most == plain
+      return
     }
+
+    expect most.exit_code == 0 and most.stderr == ""
+    _ = expect_guarded(most.stdout, given, rounding, fewest, max_entries, true, is_thinned)
   })
 }

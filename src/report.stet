@@ -3,6 +3,7 @@ import ./bands { Conflict }
 import ./bends { Bend }
 import ./calibrate { Calibration, TooLong }
 import ./columns { columns }
+import ./guards { Guarded, Request }
 import ./instrument { Entry, Rounding, Table }
 import ./margins { Outcome }
 import ./measurements { Measurement }
@@ -49,6 +50,35 @@ pub fn table_section(found: Calibration, max_entries: Int) -> Text {
   title_line(found.lookup, max_entries) + entry_lines(found.lookup.entries) + verdict_line(found)
 }
 
+fn shorter_line(found: Guarded) -> Text {
+  if found.is_shortest { return "No shorter table keeps a guard of {found.guard}.\n" }
+  "A shorter table may keep a guard of {found.guard}.\n"
+}
+
+fn wider_line(found: Guarded, request: Request) -> Text {
+  if request is not :most { return "" }
+  if found.is_widest { "No wider guard fits.\n" } else { "A wider guard may fit.\n" }
+}
+
+fn too_narrow_line(guard: Int, measurements: [Measurement]) -> Text {
+  count = measurements.count(one => one.half_width() < guard)
+  if count == 0 { return "" }
+  "Too narrow for the guard: {count} of {measurements.size} rows.\n"
+}
+
+pub fn guarded_table_section(
+  found: Guarded,
+  request: Request,
+  measurements: [Measurement],
+  max_entries: Int,
+) -> Text {
+  title_line(found.lookup, max_entries)
+    + entry_lines(found.lookup.entries)
+    + shorter_line(found)
+    + wider_line(found, request)
+    + too_narrow_line(found.guard, measurements)
+}
+
 pub fn margins_section(outcomes: [Outcome]) -> Text {
   rows = outcomes.map(outcome => {
     one = outcome.measurement
@@ -81,9 +111,17 @@ fn bend_lines(bend: Bend, is_shortest: Bool) -> Text {
     + "    {alternative}.\n"
 }
 
+fn bend_list(found: [Bend], is_shortest: Bool) -> Text {
+  if found.is_empty() { return "  None.\n" }
+  found.map(bend => bend_lines(bend, is_shortest)).join("")
+}
+
 pub fn bends_section(found: [Bend], is_shortest: Bool) -> Text {
-  if found.is_empty() { return "Bends\n  None.\n" }
-  "Bends\n" + found.map(bend => bend_lines(bend, is_shortest)).join("")
+  "Bends\n" + bend_list(found, is_shortest)
+}
+
+pub fn guarded_bends_section(found: [Bend], is_shortest: Bool) -> Text {
+  "Bends (intervals narrowed by the guard)\n" + bend_list(found, is_shortest)
 }
 
 pub fn conflict(found: Conflict) -> Text {
