@@ -1,23 +1,34 @@
 // Chooses the table for a guard that the user asked for.
 import ./calibrate { Calibration, EntryLimit }
-import ./instrument { Table }
+import ./instrument { Table, max_value }
 import ./measurements { Measurement }
 import ./search { Beam }
 import ./trials { Offer, Trials }
 
-pub type Request = most
+// No half-width is above `max_value`.
+pub type Guard = Int where 0 <= it <= max_value
+
+pub type Request = most | at_least(Guard)
 
 pub Request is Shown {
-  fn text(self) -> Text { "most" }
+  fn text(self) -> Text {
+    match self {
+      :most => "most"
+      :at_least(guard) => "{guard}"
+    }
+  }
 }
 
 pub Request is FromText {
-  misfit = "must be most"
+  misfit = "must be most, or a whole number from 0 to 10^18"
 
   fn read(text: Str) -> Request? {
-    if text == "most" { :most } else { none }
+    if text == "most" { :most } else { :at_least(try Guard.of(try text.to_int())) }
   }
 }
+
+// No table that fits was found to keep `guard`. `widest` is what `most` finds.
+pub data OutOfReach { guard: Int, widest: Int, is_certain: Bool }
 
 // A table that keeps `guard`. Each flag is only set if it's certain.
 pub data Guarded { lookup: Table, guard: Int, is_shortest: Bool, is_widest: Bool }
@@ -33,13 +44,29 @@ fn accept(offer: Offer, trials: Trials, max_entries: EntryLimit) -> Guarded {
 
 // `plain` is what `calibrate` gave for the same measurements, size limit and beam.
 pub fn keep(
-  _request: Request,
+  request: Request,
   plain: Calibration,
   measurements: [Measurement],
   max_entries: EntryLimit,
   beam: Beam?,
 ) -> Guarded {
   var trials = Trials(plain, measurements, beam)
-  widest = trials.widen(max_entries)
-  accept(widest, trials, max_entries)
+  :at_least(guard) = request else {
+    widest = trials.widen(max_entries)
+    return accept(widest, trials, max_entries)
+  }
+
+  trials.attempt(guard)
+  if trials.shortest_within(guard, max_entries) is none {
+    // A sampled search can miss a guard and find a wider one. Starting afresh takes the same steps
+    // as `most`, so that nothing that it offers is refused.
+    trials = Trials(plain, measurements, beam)
+    widest = trials.widen(max_entries).guard
+    if widest < guard {
+      fail OutOfReach { guard, widest, is_certain: trials.rule_out(widest + 1, max_entries) }
+    }
+  }
+
+  offer = trials.best_for(guard, max_entries)
+  accept(offer, trials, max_entries)
 }

@@ -127,7 +127,10 @@ fn main() -> u8 {
   }
 
   sections = if options.guard is some(request) {
-    kept = guards.keep(request, found, given, options.max_entries, options.beam)
+    kept = guards.keep(request, found, given, options.max_entries, options.beam) catch e {
+      return complain(exit_no_table, report.out_of_reach(e))
+    }
+
     narrowed = given.map(one => one.narrowed(kept.guard))
     [
       report.guarded_table_section(kept, request, given, options.max_entries),

@@ -196,6 +196,55 @@ test "a guard holds for each repeat of a reading" with scenarios {
   })
 }
 
+test "--guard G gives the shortest table that keeps G, with its widest guard" with scenarios {
+  expected = """
+    Table: 3 entries (room for 7), rounded to the nearest, halves up
+      reading  output
+            0      -1
+         3124     299
+         6001     599
+    No shorter table keeps a guard of 3.
+
+    Tightest margins
+      reading  lowest  output  highest  margin
+            0      -7      -1        7       6
+         1066      93     101      107       6
+         2108     193     201      207       6
+         3124     293     299      307       6
+         4106     393     401      407       6
+
+    Bends (intervals narrowed by the guard)
+      At 3124: reading 3124 needs 296 to 304, but
+        any segment through reading 0 (-4 to 4) and reading 6001 (596 to 604) gives at least 308.
+
+    """
+  with_tool(() => {
+    expect run_command("-n 7 -r nearest --guard 3", input: bowed)
+      == CommandResult { stdout: expected }
+  })
+}
+
+test "a guard that can't be kept is refused, and never lowered" with scenarios {
+  with_tool(() => {
+    expect run_command("-n 5 -r nearest --guard 7", input: bowed)
+      == refusal(1, "no table that fits keeps a guard of 7: the widest is 6")
+    expect run_command("-n {Int.max_value()} -r nearest --guard {10.pow(18)}", input: bowed)
+      == refusal(1, "no table that fits keeps a guard of {10.pow(18)}: the widest is 7")
+    expect run_command("-n {Int.max_value()} -r up --guard 2", input: header + "1,0,6\n1,4,10\n")
+      == refusal(1, "no table that fits keeps a guard of 2: the widest is 1")
+    expect run_command("-n 2 -r down --guard 1", input: widening)
+      == refusal(1, "no table fits in 2 entries: these tolerances need 3")
+  })
+}
+
+test "a guard is most, or a whole number up to 10^18" with scenarios {
+  guard = each("1.5", "-1", "1e3", "Most", "", "1000000000000000001", "99999999999999999999")
+  with_tool(() => {
+    run = run_command("-n 5 -r nearest --guard={guard}", input: bowed)
+    expect run.exit_code == 2 and run.stdout == "" and run.stderr.contains("--guard")
+  })
+}
+
 fn numbers_in(line: Str) -> List<Int> {
   line.words().filter_map(word => word.trim_chars(punctuation).to_int())
 }
@@ -378,6 +427,31 @@ test "all that's printed with a guard agrees with the model" (
     }
 
     expect most.exit_code == 0 and most.stderr == ""
-    _ = expect_guarded(most.stdout, given, rounding, fewest, max_entries, true, is_thinned)
+    (_, widest) =
+      expect_guarded(most.stdout, given, rounding, fewest, max_entries, true, is_thinned)
+    for guard in 0..=fewest.size {
+      run = run_command("{arguments} --guard {guard}", input: input)
+      if guard > widest and run.exit_code != 0 {
+        expect run == refusal(
+          1,
+          if most.stdout.contains("No wider guard fits.") {
+            "no table that fits keeps a guard of {guard}: the widest is {widest}"
+          } else {
+            "no table was found that fits and keeps a guard of {guard}: the widest found is {widest}"
+          },
+        )
+        continue
+      }
+
+      expect run.exit_code == 0 and run.stderr == ""
+      (entries, printed) =
+        expect_guarded(run.stdout, given, rounding, fewest, max_entries, false, is_thinned)
+      expect printed == guard
+      if not is_thinned {
+        widest_in_size =
+          fewest.find_last_where(count => count <= entries.size) else panic("it fits")
+        expect model.keeps_guard(given, entries, rounding, widest_in_size)
+      }
+    }
   })
 }

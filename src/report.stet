@@ -3,7 +3,7 @@ import ./bands { Conflict }
 import ./bends { Bend }
 import ./calibrate { Calibration, TooLong }
 import ./columns { columns }
-import ./guards { Guarded, Request }
+import ./guards { Guarded, OutOfReach, Request }
 import ./instrument { Entry, Rounding, Table }
 import ./margins { Outcome }
 import ./measurements { Measurement }
@@ -151,5 +151,14 @@ pub fn too_long(refusal: TooLong, max_entries: Int) -> Text {
   } else {
     "no table was found that fits in {room}: the shortest found has "
       + "{refusal.entry_count}, but a larger --beam may do better"
+  }
+}
+
+pub fn out_of_reach(refusal: OutOfReach) -> Text {
+  if refusal.is_certain {
+    "no table that fits keeps a guard of {refusal.guard}: the widest is {refusal.widest}"
+  } else {
+    "no table was found that fits and keeps a guard of {refusal.guard}: "
+      + "the widest found is {refusal.widest}"
   }
 }

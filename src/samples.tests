@@ -37,6 +37,19 @@ pub fn roomy_walk(steps: Steps) -> List<Measurement> {
   given.reversed()
 }
 
+// A rising curve whose tolerances are thousands of steps wide, so that a narrow beam samples them.
+pub fn wide_walk(steps: Steps) -> List<Measurement> {
+  var given = List<Measurement>(), reading = 0, middle = 0
+  for step in steps {
+    reading += step.gap
+    middle += 1009 * (step.climb + 1)
+    room = 701 * (step.width + 1)
+    given.push(measured(reading, middle - room, middle + room))
+  }
+
+  given
+}
+
 pub fn walk(steps: Steps) -> List<Measurement> {
   var given = List<Measurement>(), reading = -5, lowest = -5
   for step in steps {

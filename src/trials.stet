@@ -40,10 +40,16 @@ pub fn Trials.new(plain: Calibration, measurements: [Measurement], beam: Beam?) 
   }
 }
 
-fn Trials.search_with(self, guard: Int) -> Chain? {
+// Returns none if no table of any size keeps the guard.
+fn Trials.bands_for(self, guard: Int) -> List<Measurement>? {
   if guard > @largest_guard { return none }
-  narrowed = @measurements.map(one => one.narrowed(guard))
-  tightened = bands.tighten(narrowed) catch bands.Conflict(_) { return none }
+  bands.tighten(@measurements.map(one => one.narrowed(guard))) catch bands.Conflict(_) {
+    return none
+  }
+}
+
+fn Trials.search_with(self, guard: Int) -> Chain? {
+  tightened = try @bands_for(guard)
   chain = search.find_chain(tightened, @rounding, @beam else search.default_beam(tightened.size))
   Chain { ..chain, entries: bends.drop_needless(chain.entries, tightened, @rounding) }
 }
@@ -82,6 +88,25 @@ fn Trials.next_guard(self, best: Trial) -> Int? {
   allowed = if best.is_sampled() or missed.is_sampled() { best.guard / 100 } else { 0 }
   if untried <= allowed { return none }
   best.guard + untried.ceil_div(2)
+}
+
+// Returns the shortest so far that fits and keeps the guard, and of those, the widest.
+pub fn Trials.shortest_within(self, guard: Int, max_entries: Int) -> Offer? {
+  @done
+    .filter(trial => trial.guard >= guard and trial.fits(max_entries))
+    .map(trial => trial.offer())
+    .min_by(offer => (offer.entries.size, -offer.guard))
+}
+
+// Widens the shortest table that keeps the guard, without adding an entry. One has to fit already.
+pub fn Trials.best_for(edit self, guard: Int, max_entries: Int) -> Offer {
+  first = @shortest_within(guard, max_entries) else panic("a table fits already")
+  _ = @widen(first.entries.size)
+  best = @shortest_within(guard, max_entries) else panic("no trial is lost")
+
+  // Unless it's the shortest, it may have a corner that only its wider guard forces.
+  tightened = @bands_for(guard) else panic("a table keeps the guard")
+  Offer { guard, entries: bends.drop_needless(best.entries, tightened, @rounding) }
 }
 
 // Returns true if it's certain that no table of up to `max_entries` keeps the guard.
