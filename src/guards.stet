@@ -57,7 +57,7 @@ pub fn keep(
   }
 
   trials.attempt(guard)
-  if trials.shortest_within(guard, max_entries) is none {
+  if not trials.has_offer(guard, max_entries) {
     // A sampled search can miss a guard and find a wider one. Starting afresh takes the same steps
     // as `most`, so that nothing that it offers is refused.
     trials = Trials(plain, measurements, beam)

@@ -13,6 +13,7 @@ import ./promises
 import ./report
 import ./rules { is_good }
 import ./search { Beam }
+import ./sizes
 
 const exit_no_table = 1
 const exit_bad_input = 2
@@ -29,6 +30,7 @@ data Options {
   margin_count: MarginCount = 5,  // how many of the tightest margins to show
   beam: Beam?,  // the most corners to try for each entry (default: by the number of readings)
   guard: guards.Request?,  // keep a margin of G at every row, or the widest that fits if G is most
+  sizes: Bool,  // list the widest guard that each size of table buys
 }
 
 Options is cli.Cli {
@@ -126,7 +128,7 @@ fn main() -> u8 {
     })
   }
 
-  sections = if options.guard is some(request) {
+  var sections: List<Text> = if options.guard is some(request) {
     kept = guards.keep(request, found, given, options.max_entries, options.beam) catch e {
       return complain(exit_no_table, report.out_of_reach(e))
     }
@@ -143,6 +145,11 @@ fn main() -> u8 {
       report.margins_section(margins.tightest(found.lookup, given, options.margin_count)),
       report.bends_section(bends.explain(found.lookup, given), found.is_shortest()),
     ]
+  }
+
+  if options.sizes {
+    comparison = sizes.compare(found, given, options.max_entries, options.beam)
+    sections.push(report.sizes_section(comparison))
   }
 
   io.write_stdout(sections.join("\n")) catch e {

@@ -232,6 +232,10 @@ test "a guard that can't be kept is refused, and never lowered" with scenarios {
       == refusal(1, "no table that fits keeps a guard of {10.pow(18)}: the widest is 7")
     expect run_command("-n {Int.max_value()} -r up --guard 2", input: header + "1,0,6\n1,4,10\n")
       == refusal(1, "no table that fits keeps a guard of 2: the widest is 1")
+    expect run_command("-n 5 -r nearest --guard 7 --sizes", input: bowed)
+      == refusal(1, "no table that fits keeps a guard of 7: the widest is 6")
+    expect run_command("-n 2 -r down --guard 1 --sizes", input: widening)
+      == refusal(1, "no table fits in 2 entries: these tolerances need 3")
     expect run_command("-n 2 -r down --guard 1", input: widening)
       == refusal(1, "no table fits in 2 entries: these tolerances need 3")
   })
@@ -242,6 +246,91 @@ test "a guard is most, or a whole number up to 10^18" with scenarios {
   with_tool(() => {
     run = run_command("-n 5 -r nearest --guard={guard}", input: bowed)
     expect run.exit_code == 2 and run.stdout == "" and run.stderr.contains("--guard")
+  })
+}
+
+test "--sizes leaves out the sizes that buy nothing" with scenarios {
+  expected = """
+    Table: 2 entries (room for 7), rounded to the nearest, halves up
+      reading  output
+            0      -6
+         6001     594
+    No shorter table exists.
+
+    Tightest margins
+      reading  lowest  output  highest  margin
+            0      -7      -6        7       1
+         3124     293     306      307       1
+         6001     593     594      607       1
+         2108     193     205      207       2
+         4106     393     405      407       2
+
+    Bends
+      None.
+
+    What each size buys
+      entries  guard
+            2      1
+            3      6
+            7      7
+
+    """
+  with_tool(() => {
+    expect run_command("-n 7 -r nearest --sizes", input: bowed)
+      == CommandResult { stdout: expected }
+  })
+}
+
+test "rows that are too narrow for the guard are counted, and met in their middles" with scenarios {
+  expected = """
+    Table: 4 entries (room for 4), rounded down
+      reading  output
+            0       0
+          566      70
+         1590     209
+         2512     349
+    No shorter table keeps a guard of 4.
+    No wider guard fits.
+    Too narrow for the guard: 3 of 6 rows.
+
+    Tightest margins
+      reading  lowest  output  highest  margin
+            0       0       0        0       0
+          566      68      70       72       2
+         1083     138     140      143       2
+         1590     205     209      215       4
+         2068     275     281      285       4
+         2512     345     349      355       4
+
+    Bends (intervals narrowed by the guard)
+      At 566: reading 566 needs 70 to 70, but
+        any segment through reading 0 (0 to 0) and reading 1590 (209 to 211) gives at least 74.
+      At 1590: reading 1590 needs 209 to 211, but
+        any segment through reading 566 (70 to 70) and reading 2512 (349 to 351) gives at least 216.
+
+    What each size buys
+      entries  guard
+            3      1
+            4      4
+
+    """
+  with_tool(() => {
+    expect run_command("-n 4 -r down --guard most --sizes --margins 6", input: widening)
+      == CommandResult { stdout: expected }
+  })
+}
+
+test "--sizes only adds a section, which is the same with any guard" with scenarios {
+  beam = each(4, 1000)
+  guard = each("", " --guard 0", " --guard 3", " --guard most")
+  arguments = "-n 5 -r nearest --beam {beam}"
+  with_tool(() => {
+    (_, some(section)) = run_command("{arguments} --sizes", input: bowed).stdout
+        .cut_text("\nWhat each size buys\n")
+      else panic("it has the section")
+    expect section.ends_with("\nOther tables may do better.\n") == (beam == 4)
+    expect run_command("{arguments}{guard} --sizes", input: bowed).stdout
+      == run_command("{arguments}{guard}", input: bowed).stdout + "\nWhat each size buys\n{section}"
   })
 }
 

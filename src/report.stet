@@ -9,6 +9,7 @@ import ./margins { Outcome }
 import ./measurements { Measurement }
 import ./promises
 import ./rules { has_table, needs_entries }
+import ./sizes { Comparison }
 
 table rounding_words(rounding: Rounding) -> Str {
   :down    => "rounded down"
@@ -122,6 +123,12 @@ pub fn bends_section(found: [Bend], is_shortest: Bool) -> Text {
 
 pub fn guarded_bends_section(found: [Bend], is_shortest: Bool) -> Text {
   "Bends (intervals narrowed by the guard)\n" + bend_list(found, is_shortest)
+}
+
+pub fn sizes_section(found: Comparison) -> Text {
+  rows = found.choices.map(choice => ["{choice.entry_count}", "{choice.guard}"].list())
+  doubt = if found.is_certain { "" } else { "Other tables may do better.\n" }
+  "What each size buys\n" + columns(["entries", "guard"], rows) + doubt
 }
 
 pub fn conflict(found: Conflict) -> Text {

@@ -58,6 +58,9 @@ pub fn Trials.attempt(edit self, guard: Int) {
   @done.push(Trial { guard, chain: @search_with(guard) })
 }
 
+// Each trial holds a table, so a long run of them could fill the memory.
+pub fn Trials.forget_above(edit self, guard: Int) { @done.retain(trial => trial.guard <= guard) }
+
 fn Trial.fits(self, max_entries: Int) -> Bool {
   @chain is some(chain) and chain.entries.size <= max_entries
 }
@@ -90,19 +93,24 @@ fn Trials.next_guard(self, best: Trial) -> Int? {
   best.guard + untried.ceil_div(2)
 }
 
+// Returns true if a table that fits and keeps the guard has been found.
+pub fn Trials.has_offer(self, guard: Int, max_entries: Int) -> Bool {
+  @done.any(trial => trial.guard >= guard and trial.fits(max_entries))
+}
+
 // Returns the shortest so far that fits and keeps the guard, and of those, the widest.
-pub fn Trials.shortest_within(self, guard: Int, max_entries: Int) -> Offer? {
+fn Trials.shortest_for(self, guard: Int, max_entries: Int) -> Offer {
   @done
-    .filter(trial => trial.guard >= guard and trial.fits(max_entries))
-    .map(trial => trial.offer())
-    .min_by(offer => (offer.entries.size, -offer.guard))
+      .filter(trial => trial.guard >= guard and trial.fits(max_entries))
+      .map(trial => trial.offer())
+      .min_by(offer => (offer.entries.size, -offer.guard))
+    else panic("a table fits already")
 }
 
 // Widens the shortest table that keeps the guard, without adding an entry. One has to fit already.
 pub fn Trials.best_for(edit self, guard: Int, max_entries: Int) -> Offer {
-  first = @shortest_within(guard, max_entries) else panic("a table fits already")
-  _ = @widen(first.entries.size)
-  best = @shortest_within(guard, max_entries) else panic("no trial is lost")
+  _ = @widen(@shortest_for(guard, max_entries).entries.size)
+  best = @shortest_for(guard, max_entries)
 
   // Unless it's the shortest, it may have a corner that only its wider guard forces.
   tightened = @bands_for(guard) else panic("a table keeps the guard")

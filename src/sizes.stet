@@ -1,0 +1,32 @@
+// The guard that each size of table buys.
+import ./calibrate { Calibration, EntryLimit }
+import ./measurements { Measurement }
+import ./search { Beam }
+import ./trials { Trials }
+
+// A table with this many entries keeps this guard.
+pub data Choice { entry_count: Int, guard: Int }
+
+// Both numbers rise from each choice to the next. If `is_certain`, no table does better.
+pub data Comparison { choices: List<Choice>, is_certain: Bool }
+
+// Works down from the size limit, so that the largest choice takes the same steps as `most`.
+// `plain` is what `calibrate` gave for the same measurements, size limit and beam.
+pub fn compare(
+  plain: Calibration,
+  measurements: [Measurement],
+  max_entries: EntryLimit,
+  beam: Beam?,
+) -> Comparison {
+  var trials = Trials(plain, measurements, beam)
+  var choices = List<Choice>(), is_certain = true, room: Int = max_entries
+  while trials.has_offer(0, room) {
+    offer = trials.widen(room)
+    choices.push(Choice { entry_count: trials.checked(offer).entries.size, guard: offer.guard })
+    is_certain = is_certain and trials.rule_out(offer.guard + 1, room)
+    room = offer.entries.size - 1
+    trials.forget_above(offer.guard)
+  }
+
+  Comparison { choices: choices.reversed(), is_certain: is_certain and trials.rule_out(0, room) }
+}
