@@ -50,23 +50,23 @@ pub fn keep(
   max_entries: EntryLimit,
   beam: Beam?,
 ) -> Guarded {
-  var trials = Trials(plain, measurements, beam)
+  var trials = Trials(plain, measurements, max_entries, beam)
   :at_least(guard) = request else {
-    widest = trials.widen(max_entries)
+    widest = trials.widen()
     return accept(widest, trials, max_entries)
   }
 
   trials.attempt(guard)
-  if not trials.has_offer(guard, max_entries) {
+  if not trials.has_offer(guard) {
     // A sampled search can miss a guard and find a wider one. Starting afresh takes the same steps
     // as `most`, so that nothing that it offers is refused.
-    trials = Trials(plain, measurements, beam)
-    widest = trials.widen(max_entries).guard
+    trials = Trials(plain, measurements, max_entries, beam)
+    widest = trials.widen().guard
     if widest < guard {
       fail OutOfReach { guard, widest, is_certain: trials.rule_out(widest + 1, max_entries) }
     }
   }
 
-  offer = trials.best_for(guard, max_entries)
+  offer = trials.best_for(guard)
   accept(offer, trials, max_entries)
 }

@@ -47,6 +47,21 @@ pub fn find_chain(bands: [Measurement], rounding: Rounding, beam: Beam) -> Chain
   proved require readings_rise(bands)
   claim needs_entries(bands, rounding, result.lower_bound)
 
+  find_chain_within(bands, rounding, beam, bands.size) else panic("an entry in each band is enough")
+}
+
+// Does the same, but gives up once it's certain that no chain fits in `max_entries`. A sampled
+// search may still return one that's longer.
+pub fn find_chain_within(
+  bands: [Measurement],
+  rounding: Rounding,
+  beam: Beam,
+  max_entries: Int,
+) -> Chain? {
+  require bands.size > 0
+  proved require readings_rise(bands)
+  claim needs_entries(bands, rounding, result?.lower_bound else max_entries + 1)
+
   reached_earlier = List.filled(bands.size, SpanSet())
   reached_now = List.filled(bands.size, Pile())
   var search = Search { bands, rounding, beam, reached_earlier, reached_now }
@@ -66,6 +81,7 @@ pub fn find_chain(bands: [Measurement], rounding: Rounding, beam: Beam) -> Chain
     if is_exhaustive {
       proof no_table_has_ended(search, lower_bound)
       lower_bound += 1
+      if lower_bound > max_entries { return none }
     }
 
     spec before = search

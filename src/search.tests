@@ -44,3 +44,16 @@ test "the rounding can decide how many entries it takes" {
 test "one reading takes one entry" {
   expect find_chain([measured(7, 3, 3)], :down, 4).entries == [Entry { reading: 7, output: 3 }]
 }
+
+test "a search with a size limit gives up just when no chain fits" (
+  steps: Steps,
+  rounding: Rounding,
+) {
+  given = walk(steps)
+  fewest = model.fewest_entries(given, rounding) else return
+  bands = tighten(given)
+  expect find_chain_within(bands, rounding, 1000, fewest) == find_chain(bands, rounding, 1000)
+  if fewest > 1 {
+    expect find_chain_within(bands, rounding, 1000, fewest - 1) is none
+  }
+}

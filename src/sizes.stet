@@ -18,15 +18,17 @@ pub fn compare(
   max_entries: EntryLimit,
   beam: Beam?,
 ) -> Comparison {
-  var trials = Trials(plain, measurements, beam)
-  var choices = List<Choice>(), is_certain = true, room: Int = max_entries
-  while trials.has_offer(0, room) {
-    offer = trials.widen(room)
+  var trials = Trials(plain, measurements, max_entries, beam)
+  var choices = List<Choice>(), is_certain = true
+  while trials.has_offer(0) {
+    offer = trials.widen()
     choices.push(Choice { entry_count: trials.checked(offer).entries.size, guard: offer.guard })
-    is_certain = is_certain and trials.rule_out(offer.guard + 1, room)
-    room = offer.entries.size - 1
-    trials.forget_above(offer.guard)
+    is_certain = is_certain and trials.rule_out(offer.guard + 1, trials.room)
+    trials.go_below(offer)
   }
 
-  Comparison { choices: choices.reversed(), is_certain: is_certain and trials.rule_out(0, room) }
+  Comparison {
+    choices: choices.reversed(),
+    is_certain: is_certain and trials.rule_out(0, trials.room),
+  }
 }

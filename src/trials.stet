@@ -6,10 +6,10 @@ import ./calibrate { Calibration, is_acceptable }
 import ./instrument { Entry, Rounding, Table }
 import ./margins { guard_of, largest_half_width }
 import ./measurements { Measurement }
-import ./search { Beam, Chain }
+import ./search { Beam }
 
-// `chain` is none if no table of any size keeps the guard.
-data Trial { guard: Int, chain: Chain? }
+// No table of up to `too_few` entries keeps the guard. `entries` is what was found, if anything.
+data Trial { guard: Int, too_few: Int, entries: List<Entry>? = none, is_sampled: Bool = false }
 
 // Entries that are proposed for a guard. That's the guard that was searched for, even if they
 // happen to keep more, so that asking for it repeats the search and finds them again.
@@ -20,14 +20,23 @@ pub type Trials {
   rounding: Rounding,
   beam: Beam?,
   largest_guard: Int,
+
+  // The size limit. It only ever falls, since a search that gave up says nothing of larger sizes.
+  pub readonly room: Int,
   done: List<Trial>,
 }
 
 // Starts from the plain table, so that a sampled search can't end with less than that gives.
-pub fn Trials.new(plain: Calibration, measurements: [Measurement], beam: Beam?) -> Trials {
-  chain = Chain {
+pub fn Trials.new(
+  plain: Calibration,
+  measurements: [Measurement],
+  room: Int,
+  beam: Beam?,
+) -> Trials {
+  unguarded = Trial {
+    guard: 0,
+    too_few: plain.lower_bound - 1,
     entries: plain.lookup.entries,
-    lower_bound: plain.lower_bound,
     is_sampled: not plain.is_shortest(),
   }
 
@@ -36,7 +45,8 @@ pub fn Trials.new(plain: Calibration, measurements: [Measurement], beam: Beam?) 
     rounding: plain.lookup.rounding,
     beam,
     largest_guard: largest_half_width(measurements),
-    done: [Trial { guard: 0, chain }, Trial { guard: guard_of(plain.lookup, measurements), chain }],
+    room,
+    done: [unguarded, Trial { ..unguarded, guard: guard_of(plain.lookup, measurements) }],
   }
 }
 
@@ -48,35 +58,41 @@ fn Trials.bands_for(self, guard: Int) -> List<Measurement>? {
   }
 }
 
-fn Trials.search_with(self, guard: Int) -> Chain? {
-  tightened = try @bands_for(guard)
-  chain = search.find_chain(tightened, @rounding, @beam else search.default_beam(tightened.size))
-  Chain { ..chain, entries: bends.drop_needless(chain.entries, tightened, @rounding) }
+fn Trials.search_with(self, guard: Int) -> Trial {
+  tightened = @bands_for(guard) else return Trial { guard, too_few: Int.max_value() }
+  beam = @beam else search.default_beam(tightened.size)
+  chain = search.find_chain_within(tightened, @rounding, beam, @room)
+    else return Trial { guard, too_few: @room }
+  entries = bends.drop_needless(chain.entries, tightened, @rounding)
+  Trial { guard, too_few: chain.lower_bound - 1, entries, is_sampled: chain.is_sampled }
 }
 
-pub fn Trials.attempt(edit self, guard: Int) {
-  @done.push(Trial { guard, chain: @search_with(guard) })
-}
+pub fn Trials.attempt(edit self, guard: Int) { @done.push(@search_with(guard)) }
 
-// Each trial holds a table, so a long run of them could fill the memory.
-pub fn Trials.forget_above(edit self, guard: Int) { @done.retain(trial => trial.guard <= guard) }
+// Moves on to tables that are shorter than the widest offer. Wider guards didn't fit, and their
+// trials are dropped, since a long run of tables could fill the memory.
+pub fn Trials.go_below(edit self, widest: Offer) {
+  require widest.entries.size <= @room
+
+  @room = widest.entries.size - 1
+  @done.retain(trial => trial.guard <= widest.guard)
+}
 
 fn Trial.fits(self, max_entries: Int) -> Bool {
-  @chain is some(chain) and chain.entries.size <= max_entries
+  @entries is some(entries) and entries.size <= max_entries
 }
 
-fn Trial.is_sampled(self) -> Bool { @chain is some(chain) and chain.is_sampled }
-
 fn Trial.offer(self) -> Offer {
-  Offer { guard: @guard, entries: @chain?.entries else panic("only a trial that fits is offered") }
+  Offer { guard: @guard, entries: @entries else panic("only a trial that fits is offered") }
 }
 
 // Bisects for the widest guard that fits. A table that was found already has to fit.
-pub fn Trials.widen(edit self, max_entries: Int) -> Offer {
+pub fn Trials.widen(edit self) -> Offer {
   loop {
-    best = @done.filter(trial => trial.fits(max_entries)).max_by(trial => trial.guard)
+    best = @done.filter(trial => trial.fits(@room)).max_by(trial => trial.guard)
       else panic("a table fits already")
-    @attempt(@next_guard(best) else return best.offer())
+    guard = @next_guard(best) else return best.offer()
+    @attempt(guard)
   }
 }
 
@@ -88,29 +104,30 @@ fn Trials.next_guard(self, best: Trial) -> Int? {
 
   // Sampled searches are the slow ones, and can't promise the last 1% anyway.
   untried = missed.guard - best.guard - 1
-  allowed = if best.is_sampled() or missed.is_sampled() { best.guard / 100 } else { 0 }
+  allowed = if best.is_sampled or missed.is_sampled { best.guard / 100 } else { 0 }
   if untried <= allowed { return none }
   best.guard + untried.ceil_div(2)
 }
 
 // Returns true if a table that fits and keeps the guard has been found.
-pub fn Trials.has_offer(self, guard: Int, max_entries: Int) -> Bool {
-  @done.any(trial => trial.guard >= guard and trial.fits(max_entries))
+pub fn Trials.has_offer(self, guard: Int) -> Bool {
+  @done.any(trial => trial.guard >= guard and trial.fits(@room))
 }
 
 // Returns the shortest so far that fits and keeps the guard, and of those, the widest.
-fn Trials.shortest_for(self, guard: Int, max_entries: Int) -> Offer {
+fn Trials.shortest_for(self, guard: Int) -> Offer {
   @done
-      .filter(trial => trial.guard >= guard and trial.fits(max_entries))
+      .filter(trial => trial.guard >= guard and trial.fits(@room))
       .map(trial => trial.offer())
       .min_by(offer => (offer.entries.size, -offer.guard))
     else panic("a table fits already")
 }
 
 // Widens the shortest table that keeps the guard, without adding an entry. One has to fit already.
-pub fn Trials.best_for(edit self, guard: Int, max_entries: Int) -> Offer {
-  _ = @widen(@shortest_for(guard, max_entries).entries.size)
-  best = @shortest_for(guard, max_entries)
+pub fn Trials.best_for(edit self, guard: Int) -> Offer {
+  @room = @shortest_for(guard).entries.size
+  _ = @widen()
+  best = @shortest_for(guard)
 
   // Unless it's the shortest, it may have a corner that only its wider guard forces.
   tightened = @bands_for(guard) else panic("a table keeps the guard")
@@ -119,9 +136,8 @@ pub fn Trials.best_for(edit self, guard: Int, max_entries: Int) -> Offer {
 
 // Returns true if it's certain that no table of up to `max_entries` keeps the guard.
 pub fn Trials.rule_out(self, guard: Int, max_entries: Int) -> Bool {
-  guard > @largest_guard or @done.any(trial => {
-    trial.guard <= guard and (trial.chain is not some(chain) or chain.lower_bound > max_entries)
-  })
+  guard > @largest_guard
+    or @done.any(trial => trial.guard <= guard and trial.too_few >= max_entries)
 }
 
 // Every offer passes this before it's given out. It goes by the measurements as they were supplied.
