@@ -42,15 +42,29 @@ def check_bends(name, lines, rows, readings, outputs, rounding, is_shortest):
             assert highest < bound == output_at(ends, (left[1], right[1]), "down", reading), (name, at)
 
 
+def narrowed(rows, guard):
+    cuts = [min(guard, (highest - lowest) // 2) for _, lowest, highest in rows]
+    return [(reading, lowest + cut, highest - cut) for (reading, lowest, highest), cut in zip(rows, cuts)]
+
+
 def check(name, rows, rounding, max_entries, *options):
     random.shuffle(rows)
     text = "reading,lowest,highest\n" + "".join("%d,%d,%d\n" % row for row in rows)
     command = [os.environ["PROGRAM"], "-n", str(max_entries), "-r", rounding, *options]
     run = subprocess.run(command, input=text, capture_output=True, text=True, timeout=120)
     assert run.returncode == 0, (name, run.stderr)
-    table, margins, bends = (section.splitlines() for section in run.stdout.split("\n\n"))
+    table, margins, bends, *sizes = (section.splitlines() for section in run.stdout.split("\n\n"))
+    size = int(table[0].split()[1].replace(",", ""))
+    verdict = table[2 + size]
+    guard = int(verdict.split()[-1][:-1]) if "--guard" in options else 0
+    assert guard <= max((highest - lowest) // 2 for _, lowest, highest in rows), name
+    assert len(sizes) == ("--sizes" in options), name
+    if sizes:
+        choices = [tuple(map(int, line.split())) for line in sizes[0][2:] if line.startswith(" ")]
+        assert all(list(column) == sorted(set(column)) for column in zip(*choices)), name
+        assert choices[-1] == (size, guard), name
 
-    readings, outputs = zip(*(map(int, line.split()) for line in table[2:-1]))
+    readings, outputs = zip(*(map(int, line.split()) for line in table[2 : 2 + size]))
     measured = {row[0] for row in rows}
     assert len(readings) <= max_entries and measured.issuperset(readings), name
     assert readings[0] == min(measured) and readings[-1] == max(measured), name
@@ -59,12 +73,17 @@ def check(name, rows, rounding, max_entries, *options):
     outcomes = []
     for reading, lowest, highest in rows:
         output = output_at(readings, outputs, rounding, reading)
-        assert lowest <= output <= highest, (name, reading)
+        cut = min(guard, (highest - lowest) // 2)
+        assert lowest + cut <= output <= highest - cut, (name, reading)
         outcomes.append([reading, lowest, output, highest, min(output - lowest, highest - output)])
     outcomes.sort(key=lambda outcome: (outcome[4], outcome[0]))
     assert [list(map(int, line.split())) for line in margins[2:]] == outcomes[:5], name
-    assert [int(line.split()[1][:-1]) for line in bends[1::2]] == list(readings[1:-1]), name
-    check_bends(name, bends, set(rows), readings, outputs, rounding, table[-1] == "No shorter table exists.")
+    if size <= 2:
+        assert bends[1:] == ["  None."], name
+    else:
+        assert [int(line.split()[1][:-1]) for line in bends[1::2]] == list(readings[1:-1]), name
+    check_bends(name, bends, set(narrowed(rows, guard)), readings, outputs, rounding, verdict.startswith("No shorter"))
+    return guard
 
 
 def curve(count, start, span, tolerance):
@@ -91,8 +110,21 @@ def fan(count):
     return [(0, -10**15, 0), (1, 0, 0), *middle, (count, TOP, TOP)]
 
 
+def barely_concave(count):
+    """With the whole tolerance taken off, cones stay open but end nowhere, for quadratic time."""
+    return [(at * 10**12 + at * at, at - 1000, at + 1000) for at in range(count)]
+
+
 random.seed(1)
 check("every reading of a 16-bit converter", curve(65536, 0, 10**6, 200), "nearest", 32)
 check("values near the bounds", curve(500, -TOP + 10**15, 17 * 10**17, 10**14), "up", 64, "--beam", "999")
 check("a bend at nearly every other reading", stairs(100_000), "down", 100_000)
 check("fanned cones", fan(40), "down", 3)
+
+converter = (curve(65536, 0, 10**6, 200), "nearest", 26, "--beam", "32")
+widest = check("the widest guard for a converter", *converter, "--guard", "most", "--sizes")
+assert check("a guard for a converter", *converter, "--guard", str(widest - 1)) == widest - 1
+extreme = curve(500, -TOP + 10**15, 17 * 10**17, 10**14)
+check("guards near the bounds", extreme, "up", 40, "--beam", "64", "--guard", "most", "--sizes")
+assert check("the largest guard", [(-TOP, -TOP, TOP), (TOP, -TOP, TOP)], "up", 2, "--guard", "most") == TOP
+assert check("a guard that can't fit", barely_concave(200_000), "down", 8, "--beam", "16", "--guard", "most") >= 990
