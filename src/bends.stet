@@ -76,6 +76,8 @@ fn worst_miss(ordered: [Measurement], from: Entry, to: Entry, rounding: Rounding
 // Leaves out the corners that nothing forces. A thinned search of narrowed tolerances can have
 // some.
 pub fn drop_needless(entries: [Entry], ordered: [Measurement], rounding: Rounding) -> List<Entry> {
+  claim result.size <= entries.size
+
   var kept = List<Entry>()
   for next in entries {
     while kept.size >= 2 and worst_miss(ordered, kept[kept.size - 2], next, rounding) is none {

@@ -1,7 +1,8 @@
 // Chooses the table for a guard that the user asked for.
 import ./calibrate { Calibration, EntryLimit }
-import ./instrument { Table, max_value }
+import ./instrument { Rounding, Table, max_value }
 import ./measurements { Measurement }
+import ./rules { can_keep, is_too_few, keeps_guard, needs_entries }
 import ./search { Beam }
 import ./trials { Offer, Trials }
 
@@ -9,6 +10,13 @@ import ./trials { Offer, Trials }
 pub type Guard = Int where 0 <= it <= max_value
 
 pub type Request = most | at_least(Guard)
+
+pub spec fn Request.allows(self, guard: Int) -> Bool {
+  match self {
+    :most => true
+    :at_least(asked) => guard == asked
+  }
+}
 
 pub Request is Shown {
   fn text(self) -> Text {
@@ -33,7 +41,30 @@ pub data OutOfReach { guard: Int, widest: Int, is_certain: Bool }
 // A table that keeps `guard`. Each flag is only set if it's certain.
 pub data Guarded { lookup: Table, guard: Int, is_shortest: Bool, is_widest: Bool }
 
+pub spec fn Guarded.is_true(self, measurements: [Measurement], max_entries: Int) -> Bool {
+  rounding = @lookup.rounding
+  keeps_guard(@lookup, measurements, @guard)
+    and (not @is_shortest or is_too_few(measurements, rounding, @guard, @lookup.entries.size - 1))
+    and (not @is_widest or is_too_few(measurements, rounding, @guard + 1, max_entries))
+}
+
+pub spec fn OutOfReach.is_true(
+  self,
+  measurements: [Measurement],
+  rounding: Rounding,
+  max_entries: Int,
+) -> Bool {
+  @widest < @guard
+    and (any count: Int {
+      count <= max_entries and can_keep(measurements, rounding, @widest, count)
+    })
+    and (not @is_certain or is_too_few(measurements, rounding, @widest + 1, max_entries))
+}
+
 fn accept(offer: Offer, trials: Trials, max_entries: EntryLimit) -> Guarded {
+  claim result.is_true(trials.measurements, max_entries)
+  claim can_keep(trials.measurements, trials.rounding, result.guard, offer.entries.size)
+
   Guarded {
     lookup: trials.checked(offer),
     guard: offer.guard,
@@ -50,6 +81,21 @@ pub fn keep(
   max_entries: EntryLimit,
   beam: Beam?,
 ) -> Guarded {
+  proved require needs_entries(measurements, plain.lookup.rounding, plain.lower_bound)
+  claim if succeeds {
+    result.lookup.rounding == plain.lookup.rounding
+      and result.lookup.entries.size <= max_entries
+      and result.is_true(measurements, max_entries)
+  }
+
+  // The guard that's asked for is the one that's kept, or else the one that's refused.
+  claim if succeeds { request.allows(result.guard) }
+  claim if fails OutOfReach(refusal) {
+    request is :at_least(asked)
+      and refusal.guard == asked
+      and refusal.is_true(measurements, plain.lookup.rounding, max_entries)
+  }
+
   var trials = Trials(plain, measurements, max_entries, beam)
   :at_least(guard) = request else {
     widest = trials.widen()
@@ -61,9 +107,10 @@ pub fn keep(
     // A sampled search can miss a guard and find a wider one. Starting afresh takes the same steps
     // as `most`, so that nothing that it offers is refused.
     trials = Trials(plain, measurements, max_entries, beam)
-    widest = trials.widen().guard
-    if widest < guard {
-      fail OutOfReach { guard, widest, is_certain: trials.rule_out(widest + 1, max_entries) }
+    widest = trials.widen()
+    most = accept(widest, trials, max_entries)
+    if most.guard < guard {
+      fail OutOfReach { guard, widest: most.guard, is_certain: most.is_widest }
     }
   }
 

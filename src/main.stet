@@ -11,7 +11,7 @@ import ./margins
 import ./measurements { Measurement }
 import ./promises
 import ./report
-import ./rules { is_good }
+import ./rules { is_good, is_narrowed, keeps_guard }
 import ./search { Beam }
 import ./sizes
 
@@ -58,10 +58,15 @@ fn complain(exit_code: u8, message: Str) -> u8 {
 }
 
 fn main() -> u8 {
-  // The only table that's shown is one that `calibrate` accepted, for the file's own measurements.
+  // The only table that's shown is one that `calibrate` accepted for the file's own measurements,
+  // or with a guard, one that `guards.keep` did.
   claim before io.write_stdout(_) { calibrate returned _ }
   claim before report.table_section(shown, _) {
     last calibrate returned accepted and identical(shown, accepted)
+  }
+
+  claim before report.guarded_table_section(shown, _, _, _) {
+    last guards.keep returned kept and identical(shown, kept)
   }
 
   claim before calibrate(used, rounding, max_entries, _) {
@@ -81,26 +86,59 @@ fn main() -> u8 {
   claim before io.write_stdout(text) {
     last cli.read<Options> returned asked
       and last read_measurements returned supplied
-      and last calibrate returned accepted
-      and accepted.lookup.rounding == asked.rounding
-      and accepted.lookup.entries.size <= asked.max_entries
-      and is_good(accepted.lookup, supplied)
-      and promises.shows_table(text, accepted.lookup, asked.max_entries, supplied)
+      and if asked.guard is some(request) {
+        last guards.keep returned kept
+          and kept.lookup.rounding == asked.rounding
+          and kept.lookup.entries.size <= asked.max_entries
+          and keeps_guard(kept.lookup, supplied, kept.guard)
+          and promises.shows_guarded_table(
+            text, kept.lookup, kept.guard, request, asked.max_entries, supplied,
+          )
+      } else {
+        last calibrate returned accepted
+          and accepted.lookup.rounding == asked.rounding
+          and accepted.lookup.entries.size <= asked.max_entries
+          and is_good(accepted.lookup, supplied)
+          and promises.shows_table(text, accepted.lookup, asked.max_entries, supplied)
+      }
   }
 
-  // The margins and the bends are those of the same table and measurements.
-  claim before margins.tightest(lookup, used, _) {
-    last calibrate returned accepted
+  // With --sizes, it ends with choices that are true of the same.
+  claim before io.write_stdout(text) {
+    last cli.read<Options> returned asked
       and last read_measurements returned supplied
-      and lookup == accepted.lookup
+      and if asked.sizes {
+        last sizes.compare returned comparison
+          and comparison.is_true(supplied, asked.rounding, asked.max_entries)
+          and last report.sizes_section returned section
+          and promises.shows_sizes(section.bytes, comparison)
+          and text.ends_with(section.bytes)
+      }
+  }
+
+  // The margins and the bends are those of the same table and measurements. A guard narrows the
+  // measurements for the bends alone.
+  claim before margins.tightest(lookup, used, _) {
+    last cli.read<Options> returned asked
+      and last read_measurements returned supplied
       and used == supplied
+      and if asked.guard is none {
+        last calibrate returned accepted and lookup == accepted.lookup
+      } else {
+        last guards.keep returned kept and lookup == kept.lookup
+      }
   }
 
   claim before bends.explain(lookup, used) {
-    last calibrate returned accepted
+    last cli.read<Options> returned asked
       and last read_measurements returned supplied
-      and lookup == accepted.lookup
-      and used == supplied
+      and if asked.guard is none {
+        last calibrate returned accepted and lookup == accepted.lookup and used == supplied
+      } else {
+        last guards.keep returned kept
+          and lookup == kept.lookup
+          and is_narrowed(used, supplied, kept.guard)
+      }
   }
 
   // Nothing else is printed, apart from the help.
@@ -112,11 +150,16 @@ fn main() -> u8 {
     if exit_code == exit_no_table {
       last cli.read<Options> returned asked
         and last read_measurements returned supplied
-        and promises.is_true_refusal(message.bytes, supplied, asked.rounding, asked.max_entries)
+        and (promises.is_true_refusal(message.bytes, supplied, asked.rounding, asked.max_entries)
+          or (asked.guard is some(:at_least(guard))
+            and promises.is_true_guard_refusal(
+              message.bytes, guard, supplied, asked.rounding, asked.max_entries,
+            )))
     }
   }
 
   claim after calibrate(_, _, _, _) failed _ { result == exit_no_table and complain called }
+  claim after guards.keep(_, _, _, _, _) failed _ { result == exit_no_table and complain called }
   claim after read_measurements(_) returned _ { (result == 0) == io.write_stdout returned _ }
 
   options = cli.read<Options>("caltable") catch e { return cli.report(e) }
@@ -133,7 +176,7 @@ fn main() -> u8 {
       return complain(exit_no_table, report.out_of_reach(e))
     }
 
-    narrowed = given.map(one => one.narrowed(kept.guard))
+    narrowed = margins.narrowed_by(given, kept.guard)
     [
       report.guarded_table_section(kept, request, given, options.max_entries),
       report.margins_section(margins.tightest(kept.lookup, given, options.margin_count)),

@@ -1,9 +1,11 @@
 // When the printed words are true. main claims these of what it writes, for the measurements and
 // the options that the user gave.
 import ./columns { is_laid_out }
+import ./guards { Request }
 import ./instrument { Entry, Rounding, Table }
 import ./measurements { Measurement }
-import ./rules { has_table, is_good, needs_entries }
+import ./rules { can_keep, has_table, is_good, is_too_few, needs_entries }
+import ./sizes { Choice, Comparison }
 
 pub spec fn count_of_entries(count: Int) -> [u8] {
   decimal_with_commas(count) + if count == 1 { " entry".bytes } else { " entries".bytes }
@@ -51,6 +53,84 @@ pub spec fn shows_table(
     (title(lookup, max_entries) + listing.bytes + verdict.bytes).is_prefix_of(text)
       and lists_entries(listing.bytes, lookup.entries)
       and is_true_verdict(verdict.bytes, lookup, measurements)
+  }
+}
+
+pub spec fn is_true_of_shorter(
+  text: [u8],
+  lookup: Table,
+  guard: Int,
+  measurements: [Measurement],
+) -> Bool {
+  text == "A shorter table may keep a guard of {guard}.\n".bytes
+    or (text == "No shorter table keeps a guard of {guard}.\n".bytes
+      and is_too_few(measurements, lookup.rounding, guard, lookup.entries.size - 1))
+}
+
+pub spec fn is_true_of_wider(
+  text: [u8],
+  request: Request,
+  guard: Int,
+  measurements: [Measurement],
+  rounding: Rounding,
+  max_entries: Int,
+) -> Bool {
+  if request is :at_least(asked) { return guard == asked and text.is_empty() }
+  text == "A wider guard may fit.\n".bytes
+    or (text == "No wider guard fits.\n".bytes
+      and is_too_few(measurements, rounding, guard + 1, max_entries))
+}
+
+// Says that the text begins with this table, and then says true things about its guard.
+pub spec fn shows_guarded_table(
+  text: [u8],
+  lookup: Table,
+  guard: Int,
+  request: Request,
+  max_entries: Int,
+  measurements: [Measurement],
+) -> Bool {
+  any listing: Text, shorter: Text, wider: Text {
+    (title(lookup, max_entries) + listing.bytes + shorter.bytes + wider.bytes).is_prefix_of(text)
+      and lists_entries(listing.bytes, lookup.entries)
+      and is_true_of_shorter(shorter.bytes, lookup, guard, measurements)
+      and is_true_of_wider(wider.bytes, request, guard, measurements, lookup.rounding, max_entries)
+  }
+}
+
+pub spec fn lists_choices(text: [u8], choices: [Choice]) -> Bool {
+  any rows: List<List<Text>> {
+    is_laid_out(text, ["entries", "guard"], rows)
+      and rows.size == choices.size
+      and every at, choice in choices { rows[at] == ["{choice.entry_count}", "{choice.guard}"] }
+  }
+}
+
+// Says that the text is the section for these choices, with a warning unless they're certain.
+pub spec fn shows_sizes(text: [u8], comparison: Comparison) -> Bool {
+  doubt = if comparison.is_certain { "" } else { "Other tables may do better.\n" }
+  any listing: Text {
+    text == "What each size buys\n".bytes + listing.bytes + doubt.bytes
+      and lists_choices(listing.bytes, comparison.choices)
+  }
+}
+
+// Says that the message refuses this guard, and offers a narrower one that can be had.
+pub spec fn is_true_guard_refusal(
+  message: [u8],
+  guard: Int,
+  measurements: [Measurement],
+  rounding: Rounding,
+  max_entries: Int,
+) -> Bool {
+  any widest: Int, count: Int {
+    widest < guard
+      and count <= max_entries
+      and can_keep(measurements, rounding, widest, count)
+      and ((message == "no table that fits keeps a guard of {guard}: the widest is {widest}".bytes
+          and is_too_few(measurements, rounding, widest + 1, max_entries))
+        or message
+          == "no table was found that fits and keeps a guard of {guard}: the widest found is {widest}".bytes)
   }
 }
 

@@ -52,11 +52,25 @@ pub fn table_section(found: Calibration, max_entries: Int) -> Text {
 }
 
 fn shorter_line(found: Guarded) -> Text {
+  claim every measurements: List<Measurement>, max_entries: Int {
+    if found.is_true(measurements, max_entries) {
+      promises.is_true_of_shorter(result.bytes, found.lookup, found.guard, measurements)
+    }
+  }
+
   if found.is_shortest { return "No shorter table keeps a guard of {found.guard}.\n" }
   "A shorter table may keep a guard of {found.guard}.\n"
 }
 
 fn wider_line(found: Guarded, request: Request) -> Text {
+  claim every measurements: List<Measurement>, max_entries: Int {
+    if found.is_true(measurements, max_entries) and request.allows(found.guard) {
+      promises.is_true_of_wider(
+        result.bytes, request, found.guard, measurements, found.lookup.rounding, max_entries,
+      )
+    }
+  }
+
   if request is not :most { return "" }
   if found.is_widest { "No wider guard fits.\n" } else { "A wider guard may fit.\n" }
 }
@@ -73,6 +87,12 @@ pub fn guarded_table_section(
   measurements: [Measurement],
   max_entries: Int,
 ) -> Text {
+  claim if found.is_true(measurements, max_entries) and request.allows(found.guard) {
+    promises.shows_guarded_table(
+      result.bytes, found.lookup, found.guard, request, max_entries, measurements,
+    )
+  }
+
   title_line(found.lookup, max_entries)
     + entry_lines(found.lookup.entries)
     + shorter_line(found)
@@ -126,6 +146,8 @@ pub fn guarded_bends_section(found: [Bend], is_shortest: Bool) -> Text {
 }
 
 pub fn sizes_section(found: Comparison) -> Text {
+  claim promises.shows_sizes(result.bytes, found)
+
   rows = found.choices.map(choice => ["{choice.entry_count}", "{choice.guard}"].list())
   doubt = if found.is_certain { "" } else { "Other tables may do better.\n" }
   "What each size buys\n" + columns(["entries", "guard"], rows) + doubt
@@ -162,6 +184,14 @@ pub fn too_long(refusal: TooLong, max_entries: Int) -> Text {
 }
 
 pub fn out_of_reach(refusal: OutOfReach) -> Text {
+  claim every measurements: List<Measurement>, rounding: Rounding, max_entries: Int {
+    if refusal.is_true(measurements, rounding, max_entries) {
+      promises.is_true_guard_refusal(
+        result.bytes, refusal.guard, measurements, rounding, max_entries,
+      )
+    }
+  }
+
   if refusal.is_certain {
     "no table that fits keeps a guard of {refusal.guard}: the widest is {refusal.widest}"
   } else {

@@ -40,3 +40,60 @@ pub spec fn has_table(measurements: [Measurement], rounding: Rounding, count: In
     lookup.rounding == rounding and is_good(lookup, measurements) and lookup.entries.size == count
   }
 }
+
+pub spec fn is_too_narrow(one: Measurement, guard: Int) -> Bool {
+  one.highest - one.lowest < 2 * guard
+}
+
+// The margin that a guard asks of a row: the guard, or the row's half-width if that's less.
+pub spec fn margin_asked(one: Measurement, guard: Int) -> Int {
+  if is_too_narrow(one, guard) { (one.highest - one.lowest) / 2 } else { guard }
+}
+
+pub spec fn keeps_guard(lookup: Table, measurements: [Measurement], guard: Int) -> Bool {
+  is_good(lookup, measurements)
+    and (any one in measurements { not is_too_narrow(one, guard) })
+    and every one in measurements {
+      one.lowest + margin_asked(one, guard)
+        <= lookup.output_at(one.reading)
+        <= one.highest - margin_asked(one, guard)
+    }
+}
+
+// Says that `narrowed` is the measurements, with what the guard asks taken off both ends.
+pub spec fn is_narrowed(narrowed: [Measurement], measurements: [Measurement], guard: Int) -> Bool {
+  narrowed.size == measurements.size and every at, one in measurements {
+    narrowed[at].reading == one.reading
+      and narrowed[at].lowest == one.lowest + margin_asked(one, guard)
+      and narrowed[at].highest == one.highest - margin_asked(one, guard)
+  }
+}
+
+// Says that no table of up to `count` entries keeps the guard, or any wider one.
+pub spec fn is_too_few(
+  measurements: [Measurement],
+  rounding: Rounding,
+  guard: Int,
+  count: Int,
+) -> Bool {
+  every lookup: Table, kept: Int {
+    if lookup.rounding == rounding and kept >= guard and keeps_guard(lookup, measurements, kept) {
+      lookup.entries.size > count
+    }
+  }
+}
+
+// Says that some table of just `count` entries keeps the guard.
+pub spec fn can_keep(
+  measurements: [Measurement],
+  rounding: Rounding,
+  guard: Int,
+  count: Int,
+) -> Bool {
+  opaque
+  any lookup: Table {
+    lookup.rounding == rounding
+      and keeps_guard(lookup, measurements, guard)
+      and lookup.entries.size == count
+  }
+}

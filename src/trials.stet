@@ -4,8 +4,9 @@ import ./bands
 import ./bends
 import ./calibrate { Calibration, is_acceptable }
 import ./instrument { Entry, Rounding, Table }
-import ./margins { guard_of, largest_half_width }
+import ./margins { guard_of, largest_half_width, narrowed_by }
 import ./measurements { Measurement }
+import ./rules { is_good, is_too_few, is_too_narrow, keeps_guard, needs_entries }
 import ./search { Beam }
 
 // No table of up to `too_few` entries keeps the guard. `entries` is what was found, if anything.
@@ -16,8 +17,8 @@ data Trial { guard: Int, too_few: Int, entries: List<Entry>? = none, is_sampled:
 pub data Offer { guard: Int, entries: List<Entry> }
 
 pub type Trials {
-  measurements: [Measurement],
-  rounding: Rounding,
+  pub readonly measurements: [Measurement],
+  pub readonly rounding: Rounding,
   beam: Beam?,
   largest_guard: Int,
 
@@ -25,6 +26,10 @@ pub type Trials {
   pub readonly room: Int,
   done: List<Trial>,
 }
+  claim every one in @measurements { is_too_narrow(one, @largest_guard + 1) }
+  claim every trial in @done {
+    is_too_few(@measurements, @rounding, trial.guard, trial.too_few)
+  }
 
 // Starts from the plain table, so that a sampled search can't end with less than that gives.
 pub fn Trials.new(
@@ -33,6 +38,8 @@ pub fn Trials.new(
   room: Int,
   beam: Beam?,
 ) -> Trials {
+  proved require needs_entries(measurements, plain.lookup.rounding, plain.lower_bound)
+
   unguarded = Trial {
     guard: 0,
     too_few: plain.lower_bound - 1,
@@ -52,13 +59,20 @@ pub fn Trials.new(
 
 // Returns none if no table of any size keeps the guard.
 fn Trials.bands_for(self, guard: Int) -> List<Measurement>? {
-  if guard > @largest_guard { return none }
-  bands.tighten(@measurements.map(one => one.narrowed(guard))) catch bands.Conflict(_) {
-    return none
+  claim if result is some(tightened) { bands.readings_rise(tightened) }
+  claim every lookup: Table, kept: Int {
+    if kept >= guard and keeps_guard(lookup, @measurements, kept) {
+      result is some(tightened) and is_good(lookup, tightened)
+    }
   }
+
+  if guard > @largest_guard { return none }
+  bands.tighten(narrowed_by(@measurements, guard)) catch bands.Conflict(_) { return none }
 }
 
 fn Trials.search_with(self, guard: Int) -> Trial {
+  claim is_too_few(@measurements, @rounding, result.guard, result.too_few)
+
   tightened = @bands_for(guard) else return Trial { guard, too_few: Int.max_value() }
   beam = @beam else search.default_beam(tightened.size)
   chain = search.find_chain_within(tightened, @rounding, beam, @room)
@@ -88,6 +102,8 @@ fn Trial.offer(self) -> Offer {
 
 // Bisects for the widest guard that fits. A table that was found already has to fit.
 pub fn Trials.widen(edit self) -> Offer {
+  claim result.entries.size <= @room
+
   loop {
     best = @done.filter(trial => trial.fits(@room)).max_by(trial => trial.guard)
       else panic("a table fits already")
@@ -116,6 +132,8 @@ pub fn Trials.has_offer(self, guard: Int) -> Bool {
 
 // Returns the shortest so far that fits and keeps the guard, and of those, the widest.
 fn Trials.shortest_for(self, guard: Int) -> Offer {
+  claim result.entries.size <= @room
+
   @done
       .filter(trial => trial.guard >= guard and trial.fits(@room))
       .map(trial => trial.offer())
@@ -125,6 +143,8 @@ fn Trials.shortest_for(self, guard: Int) -> Offer {
 
 // Widens the shortest table that keeps the guard, without adding an entry. One has to fit already.
 pub fn Trials.best_for(edit self, guard: Int) -> Offer {
+  claim result.guard == guard and result.entries.size <= old @room
+
   @room = @shortest_for(guard).entries.size
   _ = @widen()
   best = @shortest_for(guard)
@@ -136,12 +156,17 @@ pub fn Trials.best_for(edit self, guard: Int) -> Offer {
 
 // Returns true if it's certain that no table of up to `max_entries` keeps the guard.
 pub fn Trials.rule_out(self, guard: Int, max_entries: Int) -> Bool {
+  claim if result { is_too_few(@measurements, @rounding, guard, max_entries) }
+
   guard > @largest_guard
     or @done.any(trial => trial.guard <= guard and trial.too_few >= max_entries)
 }
 
 // Every offer passes this before it's given out. It goes by the measurements as they were supplied.
 pub fn Trials.checked(self, offer: Offer) -> Table {
+  claim result.entries == offer.entries and result.rounding == @rounding
+  claim keeps_guard(result, @measurements, offer.guard)
+
   lookup = Table { entries: offer.entries, rounding: @rounding }
   if not is_acceptable(lookup, @measurements) or guard_of(lookup, @measurements) < offer.guard {
     panic("the search proposed a table that doesn't keep its guard")
