@@ -54,13 +54,12 @@ pub fn compare(
   var trials = Trials(plain, measurements, max_entries, beam)
   var choices = List<Choice>(), is_certain = true
   while trials.has_offer(0) {
-    invariant trials.measurements == measurements and trials.rounding == plain.lookup.rounding
-    invariant trials.room <= max_entries
     invariant every choice in choices {
       choice.entry_count <= max_entries
         and can_keep(measurements, trials.rounding, choice.guard, choice.entry_count)
     }
 
+    // The choices so far account for every table that's too long for the room that's left.
     invariant every lookup: Table, guard: Guard {
       if is_certain
           and lookup.rounding == trials.rounding
