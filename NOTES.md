@@ -36,6 +36,7 @@ None.
   row of `--sizes` agrees with `most`.
 - For each row of `--sizes`, asking for its guard with the same other options gives a table of at
   most its entries.
+- After a sampled search, a table may happen to keep more than the guard that's offered with it.
 - Whatever a plain run refuses is refused in the same words with `--guard` or `--sizes`, even if a
   sampled search with a guard might have been luckier.
 - `--guard most` takes at most a few times as long as a plain run.

@@ -43,6 +43,8 @@ be in any order. If a reading is repeated, all of its intervals have to hold.
 | `-r`, `--rounding NAME` | `down`, `nearest` (halves go up) or `up`. Required. |
 | `--margins N` | How many of the tightest margins to show. The default is 5. |
 | `--beam N` | The most corners to try for each entry. More takes longer, and may find a shorter table. |
+| `--guard G` | Keep a guard of G, from 0 to 10^18. With `most`, keep the widest that fits. |
+| `--sizes` | List the widest guard that each size of table buys. |
 
 Between the entries (x0, y0) and (x1, y1), the instrument is taken to give
 `y0 + round((y1 - y0) * (x - x0) / (x1 - x0))`, with an exact product and one rounding. A margin is
@@ -57,7 +59,40 @@ A bend is explained in one of two ways:
 
 It exits with 0 for a table, 1 if none was found, 2 for bad input or options, and 3 if the output
 couldn't be written. With 1 it prints no table, and says how many entries the shortest that it found
-has, or names two measurements that no table can meet.
+has, names two measurements that no table can meet, or says what the widest guard is.
+
+## Spending spare entries on a guard
+The shortest table can run along the edges of your tolerances. A row's half-width is
+(highest − lowest) / 2, rounded down. A table *keeps a guard of G* when every row, repeats included,
+has a margin of at least G, or of its half-width if that's less. No table keeps a guard above the
+largest half-width.
+
+- `--guard G` gives the shortest table that keeps G, and of those, one with the widest guard. If G
+  can't be kept within the size limit, it's refused, and never lowered.
+- `--guard most` finds the widest guard within the size limit, and gives the shortest table for it.
+- `--sizes` lists the shortest table's size with its widest guard, and then each larger size within
+  the limit that buys a wider one. The list is the same with or without `--guard`.
+
+For the example above, `--guard most --sizes` gives a table of 7 entries, with these lines:
+
+```text
+No shorter table keeps a guard of 3.
+No wider guard fits.
+Too narrow for the guard: 7 of 15 rows.
+...
+What each size buys
+  entries  guard
+        4      1
+        6      2
+        7      3
+```
+
+The margins still show your intervals as supplied. The bends are explained from the intervals with
+the guard taken off, so they say why a table *that keeps the guard* bends.
+
+Where no search is sampled, all of this is exact. Otherwise a guard may fall short, and the output
+says what isn't certain: "A shorter table may keep a guard of G", "A wider guard may fit", "Other
+tables may do better" or "the widest found is W". A larger `--beam` may settle it.
 
 ## How it searches
 From each corner it narrows a cone of slopes, one reading at a time, and notes the whole-number
@@ -68,11 +103,16 @@ it can still rule that out. Last, it repeats the search with *narrower* toleranc
 of that size with more room to spare. Those searches may be sampled too, so even after "No shorter
 table exists", another table of that size may have wider margins.
 
+For a guard it starts from that table, and bisects with more searches of narrowed tolerances. Where
+those are sampled, it stops within 1% of a guard that it failed to keep.
+
 Up to about 3,000 readings with tolerances of a few steps are usually searched in full, in under a
 second. Tolerances that are millions of steps wide take some 15 seconds, and a million readings take
 about 20 seconds and 500 MB. At the default beam, the worst input that we could devise took 1 GB.
 With wide tolerances, time and memory grow with the beam, and one in the billions can use up the
-machine's memory.
+machine's memory. `--guard` took one to three times as long as a plain run on the inputs that we
+timed. `--sizes` takes a few more searches for each row, which came to about a minute for 10 rows on
+a million readings.
 
 ## What's proved, and what isn't
 Here a table always has whole-number entries at supplied readings, including the first and the last,
@@ -88,19 +128,27 @@ Proved, for every input and every beam:
   said when they're true of your measurements and rounding. After "these tolerances need N" or "need
   N to M", no table has fewer than N entries. Two measurements that are found to conflict are in the
   input, and do conflict.
+- "No shorter table keeps a guard of G", "No wider guard fits" and "no table that fits keeps a guard
+  of G: the widest is W" are only said when they're true. Unless `--sizes` ends with "Other tables
+  may do better", each table that fits is matched by a row with no more entries and as wide a guard.
+- With `--guard G`, the guard that's printed, or refused, is the G that you gave.
 - The output begins with the table that passed the check below: its title, a line for each entry in
-  order, and the statement about shorter tables. Once the input has been read, the exit code is 0
-  just when the output was written.
+  order, and the statements about shorter tables and wider guards. With `--sizes`, it ends with the
+  rows that passed. Once the input has been read, the exit code is 0 just when the output was written.
 - The three measurements that are found for "any segment through" are in the input and lie on both
   sides of the bend. Every table that meets them has an entry between the outer two, and the bound
   that's worked out for them is true.
 - The measurement that's found for "without this entry" is in the input, and the table without that
   entry gives the output that's found, which misses it. That says nothing about other tables.
+- With a guard, those two are about your measurements with the guard taken off, which every table
+  that keeps the guard meets.
 
 Checked on every run, with a proof that no table is shown without the check: its entries are in
 order, are at supplied readings and are within the size limit that you gave, and its output, under
 the rounding that you gave, is inside every interval as it was supplied. When a refusal says how many
-entries are enough, a table of that size has passed the same check, apart from the size limit.
+entries are enough, a table of that size has passed the same check, apart from the size limit. A table
+that's printed with a guard is also checked to keep it. Behind each row of `--sizes` is a table of
+that size that has passed both checks, and behind the widest guard in a refusal is one that fits.
 
 Only tested:
 - That the search always ends with a table when there is one, that a full search says "No shorter
@@ -108,6 +156,12 @@ Only tested:
   as large as it can be (to within 1%). These are compared with a brute-force model on small inputs.
   The first two are also tried on planted tables with up to 84 measurements and values up to
   3 * 10^17.
+- That when no search is sampled, `--guard` and `--sizes` give the model's answers and say that
+  they're certain, and that `--guard G` picks the widest guard for its size.
+- That with a sampled search, `most` keeps at least the plain table's guard, every guard up to its
+  own can be asked for, and the last row of `--sizes` agrees with it. Also that those rows rise, and
+  are the same with any `--guard`.
+- The count of rows that are too narrow for the guard.
 - That a beam of 128 finds a straight table whenever one has a step to spare at every measurement.
 - Reading the CSV, including that no row is lost, reading the options, and passing a refusal's words
   on to standard error.
