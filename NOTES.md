@@ -1,7 +1,10 @@
 # Notes
 
 ## Open questions
-None.
+- The zero can cost an entry or some guard, and then "No shorter table exists" or "No wider guard
+  fits" would be false. Rules 5 and 8 are kept, so those statements are then worded as being about
+  tables that hold the zero (see below). Would you rather have the usual words with `--zero`, and
+  read them as being about those tables alone?
 
 ## Rules that must always hold
 1. At every reading that I supplied, the output is inside my interval, after the instrument's
@@ -15,10 +18,12 @@ None.
    force every table to bend between the outer two. The one before "without this entry" forces the
    bend given the entries on either side of it. Unless no shorter table exists, I'm also told that
    a shorter one may not need that bend. With a guard, all of this is about the narrowed intervals,
-   and the tables that keep the guard.
+   and the tables that keep the guard. My zero is never passed off as a measurement.
 7. A table keeps the guard that's printed with it. The guard that I ask for is never quietly lowered.
 8. Every guard that I'm offered can be had in the entries stated. I'm told that no shorter table or
    wider guard is possible only when that's true.
+9. A table that's printed with `--zero` gives exactly 0 at that reading, after the instrument's
+   rounding. So does the table behind every guard or size that I'm offered with it.
 
 ## Other rules
 - I must name the rounding, and there's no default. The instrument is taken to round the *rise* from
@@ -46,6 +51,12 @@ None.
 - A bend is explained by the three measurements, between its neighboring entries, that are furthest
   from any straight segment. If there are no such three, as when rounding or whole-number corners
   force it, it's explained by the measurement that would be missed most without that entry.
+- With `--zero`, a statement about shorter tables or wider guards has its usual words if it's certain
+  of every table. Otherwise it says that it's about those that hold the zero, and so does a refusal.
+  The rows of `--sizes` are always about those.
+- My rows at the zero's reading still count. If one leaves out 0, there's no table, and if 0 is near
+  its edge, that limits the guard. It doesn't limit the room to spare that's sought for other rows.
+- A bend is only put down to the zero if none of my measurements explains it.
 - One distinct reading gives a table of one entry. Input with no measurements is refused.
 - Other CSV columns, blank lines and spaces around a cell are ignored. A second `reading`, `lowest`
   or `highest` column is refused.
