@@ -62,11 +62,7 @@ pub fn find_chain_within(
   proved require readings_rise(bands)
   claim needs_entries(bands, rounding, result?.lower_bound else max_entries + 1)
 
-  reached_earlier = List.filled(bands.size, SpanSet())
-  reached_now = List.filled(bands.size, Pile())
-  var search = Search { bands, rounding, beam, reached_earlier, reached_now }
-  search.reach(0, Span { low: bands[0].lowest, high: bands[0].highest })
-
+  var search = Search(bands, rounding, beam)
   proof first_entries_are_reached(search)
 
   // Up to the first round that's thinned, every chain is tried, and none has reached the end.
@@ -98,6 +94,35 @@ pub fn find_chain_within(
 
   end = search.reached_now[bands.size - 1].take_set().spans[0].low
   Chain { entries: search.trace_back(rounds, end), lower_bound, is_sampled: not is_exhaustive }
+}
+
+// Returns true if it's certain that no chain fits in `max_entries`. It stops at the first round
+// that would have to be thinned, since nothing after that is certain.
+pub fn rules_out(bands: [Measurement], rounding: Rounding, beam: Beam, max_entries: Int) -> Bool {
+  require bands.size > 0
+  proved require readings_rise(bands)
+  claim if result { needs_entries(bands, rounding, max_entries + 1) }
+
+  var search = Search(bands, rounding, beam), lower_bound = 1
+  while lower_bound <= max_entries {
+    if not search.reached_now[bands.size - 1].is_empty() { return false }
+    if lower_bound == max_entries { break }
+    frontier = search.end_round()
+    if not search.fits_beam(frontier) { return false }
+    search.go_on_from(frontier)
+    lower_bound += 1
+  }
+
+  true
+}
+
+// Starts with every output in the first band.
+fn Search.new(bands: [Measurement], rounding: Rounding, beam: Beam) -> Search {
+  reached_earlier = List.filled(bands.size, SpanSet())
+  reached_now = List.filled(bands.size, Pile())
+  var search = Search { bands, rounding, beam, reached_earlier, reached_now }
+  search.reach(0, Span { low: bands[0].lowest, high: bands[0].highest })
+  search
 }
 
 fn Search.reach(edit self, band: Size, outputs: Span) {

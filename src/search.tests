@@ -57,3 +57,20 @@ test "a search with a size limit gives up just when no chain fits" (
     expect find_chain_within(bands, rounding, 1000, fewest - 1) is none
   }
 }
+
+test "a size is ruled out just when no chain fits, unless the beam is too narrow to tell" (
+  steps: Steps,
+  rounding: Rounding,
+  beam: NarrowBeam,
+) {
+  given = walk(steps)
+  fewest = model.fewest_entries(given, rounding) else return
+  bands = tighten(given)
+  for size in 0..=bands.size {
+    expect rules_out(bands, rounding, 1000, size) == (size < fewest)
+    expect rules_out(bands, rounding, beam, size)
+      == (size < find_chain(bands, rounding, beam).lower_bound)
+  }
+
+  expect not rules_out(bands, rounding, 1000, Int.max_value())
+}
