@@ -2,7 +2,7 @@
 import ./bands { Conflict }
 import ./bends
 import ./centering
-import ./instrument { Rounding, Table }
+import ./instrument { Rounding, Table, Value }
 import ./measurements { Measurement }
 import ./rules { has_table, is_good, needs_entries }
 import ./search { Beam }
@@ -26,11 +26,13 @@ pub fn is_acceptable(lookup: Table, measurements: [Measurement]) -> Bool {
   })
 }
 
+// If there's a `zero`, its row has to be among the measurements already.
 pub fn calibrate(
   measurements: [Measurement],
   rounding: Rounding,
   max_entries: EntryLimit,
   beam: Beam? = none,
+  zero: Value? = none,
 ) -> Calibration {
   require measurements.size > 0
   claim if succeeds {
@@ -54,7 +56,7 @@ pub fn calibrate(
   tightened = bands.tighten(measurements)
   chosen_beam = beam else search.default_beam(tightened.size)
   chain = search.find_chain(tightened, rounding, chosen_beam)
-  centered = centering.center(chain.entries, measurements, rounding, chosen_beam)
+  centered = centering.center(chain.entries, measurements, rounding, chosen_beam, zero)
   entries = bends.drop_needless(centered, tightened, rounding)
 
   // This goes by the measurements as they were supplied, and not by the search's bands. It comes

@@ -1,7 +1,7 @@
 // The search is content with outputs on the very edge of a tolerance. This looks for a chain that's
 // no longer and has more room to spare, by searching again with the tolerances made narrower.
 import ./bands
-import ./instrument { Entry, Rounding }
+import ./instrument { Entry, Rounding, Value }
 import ./margins { largest_half_width }
 import ./measurements { Measurement }
 import ./search { Beam }
@@ -11,8 +11,14 @@ fn chain_with_margin(
   margin: Int,
   rounding: Rounding,
   beam: Beam,
+  zero: Value?,
 ) -> List<Entry>? {
-  tightened = bands.tighten(measurements.map(one => one.narrowed(margin))) catch bands.Conflict(_) {
+  // Every table has the same margins at the zero, so a small one there mustn't hold back the rest.
+  tightened = bands.tighten(measurements.map(one => if one.reading == zero {
+    one
+  } else {
+    one.narrowed(margin)
+  })) catch bands.Conflict(_) {
     return none
   }
 
@@ -25,11 +31,12 @@ pub fn center(
   measurements: [Measurement],
   rounding: Rounding,
   beam: Beam,
+  zero: Value? = none,
 ) -> List<Entry> {
   var best = entries, achieved = 0, ceiling = largest_half_width(measurements)
   while ceiling - achieved > achieved / 100 {
     margin = achieved + (ceiling - achieved).ceil_div(2)
-    if chain_with_margin(measurements, margin, rounding, beam) is some(chain)
+    if chain_with_margin(measurements, margin, rounding, beam, zero) is some(chain)
         and chain.size <= best.size {
       best = chain
       achieved = margin

@@ -69,7 +69,7 @@ fn main() -> u8 {
     last guards.keep returned kept and identical(shown, kept)
   }
 
-  claim before calibrate(used, rounding, max_entries, _) {
+  claim before calibrate(used, rounding, max_entries, _, _) {
     last read_measurements returned supplied
       and used == supplied
       and last cli.read<Options> returned asked
@@ -158,7 +158,7 @@ fn main() -> u8 {
     }
   }
 
-  claim after calibrate(_, _, _, _) failed _ { result == exit_no_table and complain called }
+  claim after calibrate(_, _, _, _, _) failed _ { result == exit_no_table and complain called }
   claim after guards.keep(_, _, _, _, _) failed _ { result == exit_no_table and complain called }
   claim after read_measurements(_) returned _ { (result == 0) == io.write_stdout returned _ }
 

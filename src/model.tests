@@ -52,14 +52,22 @@ pub fn is_good_table(given: [Measurement], entries: [Entry], rounding: Rounding)
     and given.all(one => entries[0].reading <= one.reading <= entries[entries.size - 1].reading)
 }
 
-// Tries every pair of corners. Returns none if there's no table at all.
-pub fn fewest_entries(given: [Measurement], rounding: Rounding) -> Int? {
+fn passes_zero(from: Entry, to: Entry, rounding: Rounding, zero: Int?) -> Bool {
+  reading = zero else return true
+  not (from.reading < reading < to.reading) or line_output(from, to, rounding, reading) == 0
+}
+
+// Tries every pair of corners. Returns none if there's no table at all. With a `zero`, only the
+// tables that give 0 at that reading count.
+pub fn fewest_entries(given: [Measurement], rounding: Rounding, zero: Int? = none) -> Int? {
   var reached = List<(Entry, Int)>()
   for to in corners(given) {
+    if to.reading == zero and to.output != 0 { continue }
     if given.all(one => one.reading >= to.reading) {
       reached.push((to, 1))
     } else if reached
           .filter(((from, _)) => segment_fits(given, from, to, rounding))
+          .filter(((from, _)) => passes_zero(from, to, rounding, zero))
           .map(pair => pair.1)
           .min()
         is some(count) {
@@ -98,10 +106,10 @@ pub fn with_guard(given: [Measurement], guard: Int) -> List<Measurement> {
 }
 
 // Item G is the fewest entries that keep a guard of G. It ends where no table keeps the guard.
-pub fn fewest_by_guard(given: [Measurement], rounding: Rounding) -> List<Int> {
+pub fn fewest_by_guard(given: [Measurement], rounding: Rounding, zero: Int? = none) -> List<Int> {
   var counts = List<Int>()
   while given.any(one => half_width(one) >= counts.size) {
-    counts.push(fewest_entries(with_guard(given, counts.size), rounding) else break)
+    counts.push(fewest_entries(with_guard(given, counts.size), rounding, zero) else break)
   }
 
   counts

@@ -60,3 +60,11 @@ pub fn walk(steps: Steps) -> List<Measurement> {
 
   given
 }
+
+// Chooses a row as the empty pan's, and moves the curve so that 0 is somewhere in its interval or
+// just above it. Returns the moved rows and that row's reading.
+pub fn around_zero(given: [Measurement], choice: u8) -> (List<Measurement>, Value) {
+  empty = given[choice % given.size]
+  shift = empty.lowest + Int(choice) / 3 % (empty.highest - empty.lowest + 2)
+  (given.map(one => measured(one.reading, one.lowest - shift, one.highest - shift)), empty.reading)
+}
