@@ -1,15 +1,17 @@
 // Why a table bends where it does. `ordered` is always measurements in order of their readings.
 import ./instrument {
-  Entry, Rounding, Table, chain_is_ordered, follows_segment, gives, interpolate,
+  Entry, Rounding, Table, Value, chain_is_ordered, follows_segment, gives, interpolate,
 }
 import ./margins { Outcome }
 import ./measurements { Measurement }
 import ./obstacle { Obstacle, every_table_bends }
 import ./rules { is_good, meets }
+import ./zero { zero_row }
 
 pub type Cause =
   | obstacle(Obstacle)  // Every table has to bend between its outer two readings.
   | miss(Outcome)       // This is what the table would give if the entry were left out.
+  | zero(Outcome)       // The same, where all that it would miss is the zero.
 
 pub data Bend { entry: Entry, cause: Cause }
 
@@ -20,7 +22,13 @@ spec fn is_ordered(measurements: [Measurement]) -> Bool {
 }
 
 // Says that what the cause tells the user about the table's entry number `at` is true.
-spec fn explains(cause: Cause, lookup: Table, at: Int, measurements: [Measurement]) -> Bool {
+spec fn explains(
+  cause: Cause,
+  lookup: Table,
+  at: Int,
+  measurements: [Measurement],
+  zero: Value?,
+) -> Bool {
   require 0 <= at < lookup.entries.size
 
   match cause {
@@ -29,6 +37,9 @@ spec fn explains(cause: Cause, lookup: Table, at: Int, measurements: [Measuremen
       and three.left.reading < lookup.entries[at].reading < three.right.reading
     :miss(outcome) => measurements.has(outcome.measurement)
       and not (outcome.measurement.lowest <= outcome.output <= outcome.measurement.highest)
+      and is_given_without(outcome, lookup, at)
+    :zero(outcome) => outcome.measurement.reading == zero
+      and outcome.output != 0
       and is_given_without(outcome, lookup, at)
   }
 }
@@ -91,11 +102,12 @@ pub fn drop_needless(entries: [Entry], ordered: [Measurement], rounding: Roundin
 }
 
 // Returns a bend for each entry but the first and the last. The table can't have a needless corner.
-pub fn explain(lookup: Table, measurements: [Measurement]) -> List<Bend> {
+pub fn explain(lookup: Table, measurements: [Measurement], zero: Value? = none) -> List<Bend> {
   proved require is_good(lookup, measurements)
   claim result.size == max(lookup.entries.size - 2, 0)
   claim every at, bend in result {
-    bend.entry == lookup.entries[at + 1] and explains(bend.cause, lookup, at + 1, measurements)
+    bend.entry == lookup.entries[at + 1]
+      and explains(bend.cause, lookup, at + 1, measurements, zero)
   }
 
   ordered = measurements.sorted_by(one => one.reading)
@@ -111,11 +123,15 @@ pub fn explain(lookup: Table, measurements: [Measurement]) -> List<Bend> {
       prove from.reading <= three.left.reading and three.right.reading <= to.reading
       proof bend_is_here(three, lookup, at)
       :obstacle(three)
-    } else {
-      miss =
-        worst_miss(ordered, from, to, lookup.rounding) else panic("needless corners were dropped")
+    } else if worst_miss(ordered, from, to, lookup.rounding) is some(miss) {
       proof neighbors_give_it(miss, lookup, at)
       :miss(miss)
+    } else if zero is some(reading)
+        and worst_miss([zero_row(reading)], from, to, lookup.rounding) is some(miss) {
+      proof neighbors_give_it(miss, lookup, at)
+      :zero(miss)
+    } else {
+      panic("needless corners were dropped")
     }
 
     found.push(Bend { entry: lookup.entries[at], cause })

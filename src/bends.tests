@@ -24,6 +24,7 @@ test "each bend's measurements force it" (steps: Steps, rounding: Rounding, is_t
         expect given.has(one) and outcome.margin() < 0
         expect not model.segment_fits([one], entries[at], entries[at + 2], rounding)
       }
+      :zero(_) => panic("no zero is held")
     }
   }
 }
@@ -38,4 +39,13 @@ test "a corner that nothing forces is dropped" {
   ]
   entries = given.map(one => Entry { reading: one.reading, output: one.lowest })
   expect drop_needless(entries, given, :down).map(entry => entry.reading) == [0, 3, 4]
+}
+
+test "a bend is only put down to the zero if no measurement explains it" {
+  entries = [(0, 0), (1, 0), (2, 10)].map(((reading, output)) => Entry { reading, output })
+  lookup = Table { entries: entries.list(), rounding: :down }
+  ends = [measured(0, 0, 0), measured(2, 10, 10)]
+  expect explain(lookup, ends + [measured(1, -4, 4)], 1)[0].cause is :obstacle(_)
+  expect explain(lookup, ends + [measured(1, -5, 5)], 1)[0].cause
+    is :zero(Outcome { output: 5, .. })
 }

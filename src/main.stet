@@ -129,7 +129,7 @@ fn main() -> u8 {
       }
   }
 
-  claim before bends.explain(lookup, used) {
+  claim before bends.explain(lookup, used, _) {
     last cli.read<Options> returned asked
       and last read_measurements returned supplied
       and if asked.guard is none {

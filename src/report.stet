@@ -109,8 +109,18 @@ pub fn margins_section(outcomes: [Outcome]) -> Text {
   "Tightest margins\n" + columns(["reading", "lowest", "output", "highest", "margin"], rows)
 }
 
+fn need_words(one: Measurement) -> Text {
+  "reading {one.reading} needs {one.lowest} to {one.highest}"
+}
+
+fn miss_words(outcome: Outcome, doubt: Str) -> Text {
+  "without this entry the table gives {outcome.output}{doubt}"
+}
+
 fn bend_lines(bend: Bend, is_shortest: Bool) -> Text {
-  (needed, alternative) = match bend.cause {
+  // A miss only shows that this table needs the entry. One with other corners might not.
+  doubt = if is_shortest { "" } else { ". A shorter table may not need this bend" }
+  (need, alternative) = match bend.cause {
     :obstacle(three) => {
       limit = if three.middle.lowest > three.straight.high {
         "at most {three.straight.high}"
@@ -119,17 +129,14 @@ fn bend_lines(bend: Bend, is_shortest: Bool) -> Text {
       }
 
       outer = "{measurement_words(three.left)} and {measurement_words(three.right)}"
-      (three.middle, "any segment through {outer} gives {limit}")
+      (need_words(three.middle), "any segment through {outer} gives {limit}")
     }
-    :miss(outcome) => {
-      // A miss only shows that this table needs the entry. One with other corners might not.
-      doubt = if is_shortest { "" } else { ". A shorter table may not need this bend" }
-      (outcome.measurement, "without this entry the table gives {outcome.output}{doubt}")
-    }
+    :miss(outcome) => (need_words(outcome.measurement), miss_words(outcome, doubt))
+    :zero(outcome) =>
+      ("zero is held at reading {outcome.measurement.reading}", miss_words(outcome, doubt))
   }
 
-  "  At {bend.entry.reading}: reading {needed.reading} needs {needed.lowest} to {needed.highest}, but\n"
-    + "    {alternative}.\n"
+  "  At {bend.entry.reading}: {need}, but\n    {alternative}.\n"
 }
 
 fn bend_list(found: [Bend], is_shortest: Bool) -> Text {
