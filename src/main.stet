@@ -12,8 +12,10 @@ import ./measurements { Measurement }
 import ./promises
 import ./report
 import ./rules { is_good, is_narrowed, keeps_guard }
+import ./scopes
 import ./search { Beam }
 import ./sizes
+import ./zero { WholeNumber, find_zero, with_zero }
 
 const exit_no_table = 1
 const exit_bad_input = 2
@@ -31,6 +33,7 @@ data Options {
   beam: Beam?,  // the most corners to try for each entry (default: by the number of readings)
   guard: guards.Request?,  // keep a margin of G at every row, or the widest that fits if G is most
   sizes: Bool,  // list the widest guard that each size of table buys
+  zero: WholeNumber?,  // give exactly 0 at R, the reading of the empty pan
 }
 
 Options is cli.Cli {
@@ -39,7 +42,8 @@ Options is cli.Cli {
   rounding as "-r --rounding",
   margin_count as "--margins N",
   beam as "--beam N",
-  guard as "--guard G"
+  guard as "--guard G",
+  zero as "--zero R"
 }
 
 type NotText {}
@@ -61,11 +65,11 @@ fn main() -> u8 {
   // The only table that's shown is one that `calibrate` accepted for the file's own measurements,
   // or with a guard, one that `guards.keep` did.
   claim before io.write_stdout(_) { calibrate returned _ }
-  claim before report.table_section(shown, _) {
+  claim before report.table_section(shown, _, _, _) {
     last calibrate returned accepted and identical(shown, accepted)
   }
 
-  claim before report.guarded_table_section(shown, _, _, _) {
+  claim before report.guarded_table_section(shown, _, _, _, _, _) {
     last guards.keep returned kept and identical(shown, kept)
   }
 
@@ -164,34 +168,44 @@ fn main() -> u8 {
 
   options = cli.read<Options>("caltable") catch e { return cli.report(e) }
   given = read_measurements(options.file) catch e { return complain(exit_bad_input, "{e}") }
-  found = calibrate(given, options.rounding, options.max_entries, options.beam) catch e {
+  zero = find_zero(options.zero, given) catch e { return complain(exit_bad_input, "{e}") }
+
+  // The searches go by these, and the report by the rows as they were given.
+  demands = with_zero(given, zero)
+  found = calibrate(demands, options.rounding, options.max_entries, options.beam, zero) catch e {
     return complain(exit_no_table, match e {
-      Conflict(conflict) => report.conflict(conflict)
-      TooLong(refusal) => report.too_long(refusal, options.max_entries)
+      Conflict(conflict) => report.conflict(conflict, zero)
+      TooLong(refusal) => report.too_long(refusal, options.max_entries, zero)
     })
   }
 
   var sections: List<Text> = if options.guard is some(request) {
-    kept = guards.keep(request, found, given, options.max_entries, options.beam) catch e {
-      return complain(exit_no_table, report.out_of_reach(e))
+    kept = guards.keep(request, found, demands, options.max_entries, options.beam) catch e {
+      return complain(exit_no_table, report.out_of_reach(e, zero))
     }
 
+    scope = scopes.of_guarded(kept, request, given, zero, options.max_entries, options.beam)
     narrowed = margins.narrowed_by(given, kept.guard)
     [
-      report.guarded_table_section(kept, request, given, options.max_entries),
+      report.guarded_table_section(kept, request, given, options.max_entries, zero, scope),
       report.margins_section(margins.tightest(kept.lookup, given, options.margin_count)),
-      report.guarded_bends_section(bends.explain(kept.lookup, narrowed), kept.is_shortest),
+      report.guarded_bends_section(
+        bends.explain(kept.lookup, narrowed, zero),
+        kept.is_shortest,
+        scope.shorter,
+      ),
     ]
   } else {
+    scope = scopes.of_plain(found, given, zero, options.beam)
     [
-      report.table_section(found, options.max_entries),
+      report.table_section(found, options.max_entries, zero, scope),
       report.margins_section(margins.tightest(found.lookup, given, options.margin_count)),
-      report.bends_section(bends.explain(found.lookup, given), found.is_shortest()),
+      report.bends_section(bends.explain(found.lookup, given, zero), found.is_shortest(), scope),
     ]
   }
 
   if options.sizes {
-    comparison = sizes.compare(found, given, options.max_entries, options.beam)
+    comparison = sizes.compare(found, demands, options.max_entries, options.beam)
     sections.push(report.sizes_section(comparison))
   }
 

@@ -14,6 +14,12 @@ const bowed = header
 const widening =
   header + "0,0,0\n566,68,72\n1083,138,143\n1590,205,215\n2068,275,285\n2512,345,355\n"
 
+const even_pan = header + "840,-5,5\n1850,95,105\n2853,195,205\n3885,295,305\n4929,395,405\n"
+
+const lifted_pan = header
+  + "533,-104,-96\n1500,-4,4\n2516,96,104\n3576,196,204\n4702,296,304\n"
+  + "5836,396,404\n7037,496,504\n"
+
 const punctuation = ascii_set("():,.")
 
 fn with_tool(scene: fn()) {
@@ -331,6 +337,195 @@ test "--sizes only adds a section, which is the same with any guard" with scenar
     expect section.ends_with("\nOther tables may do better.\n") == (beam == 4)
     expect run_command("{arguments}{guard} --sizes", input: bowed).stdout
       == run_command("{arguments}{guard}", input: bowed).stdout + "\nWhat each size buys\n{section}"
+  })
+}
+
+test "--zero gives 0 for the empty pan" with scenarios {
+  expected = """
+    Table: 2 entries (room for 4), rounded to the nearest, halves up
+      reading  output
+          840       0
+         4929     402
+    No shorter table exists.
+    Zero is held at reading 840.
+
+    Tightest margins
+      reading  lowest  output  highest  margin
+         2853     195     198      205       3
+         4929     395     402      405       3
+         1850      95      99      105       4
+         3885     295     299      305       4
+          840      -5       0        5       5
+
+    Bends
+      None.
+
+    """
+  with_tool(() => {
+    expect run_command("-n 4 -r nearest --zero 840", input: even_pan)
+      == CommandResult { stdout: expected }
+  })
+}
+
+test "the zero's reading may be negative and repeated, and adds no row to the margins"
+    with scenarios {
+  input = header + "-120,-4,4\n879,96,104\n1904,196,204\n2954,296,304\n-1105,-104,-96\n-120,-3,3\n"
+  expected = """
+    Table: 2 entries (room for 4), rounded down
+      reading  output
+        -1105     -97
+         2954     303
+    No shorter table exists.
+    Zero is held at reading -120.
+
+    Tightest margins
+      reading  lowest  output  highest  margin
+        -1105    -104     -97      -96       1
+         2954     296     303      304       1
+          879      96      98      104       2
+         -120      -3       0        3       3
+         1904     196     199      204       3
+         -120      -4       0        4       4
+
+    Bends
+      None.
+
+    """
+  with_tool(() => {
+    expect run_command("-n 4 -r down --margins 9 --zero -120", input: input)
+      == CommandResult { stdout: expected }
+  })
+}
+
+test "the zero needn't be an entry" with scenarios {
+  expected = """
+    Table: 3 entries (room for 4), rounded up
+      reading  output
+          533     -99
+         2516     103
+         7037     503
+    No shorter table exists.
+    Zero is held at reading 1500.
+
+    Tightest margins
+      reading  lowest  output  highest  margin
+         2516      96     103      104       1
+         3576     196     197      204       1
+         4702     296     297      304       1
+         5836     396     397      404       1
+         7037     496     503      504       1
+
+    Bends
+      At 2516: reading 3576 needs 196 to 204, but
+        any segment through reading 533 (-104 to -96) and reading 7037 (496 to 504) gives at most 185.
+
+    """
+  with_tool(() => {
+    expect run_command("-n 4 -r up --zero 1500", input: lifted_pan)
+      == CommandResult { stdout: expected }
+  })
+}
+
+test "the zero comes after a guard's statements, and isn't counted as a row" with scenarios {
+  input =
+    header + "225,-105,-95\n1200,-5,5\n2224,95,105\n3257,195,205\n4343,295,305\n5446,399,401\n"
+  expected = """
+    Table: 3 entries (room for 3), rounded to the nearest, halves up
+      reading  output
+          225     -98
+         2224     102
+         5446     400
+    No shorter table keeps a guard of 3.
+    Too narrow for the guard: 1 of 6 rows.
+    Zero is held at reading 1200.
+
+    Tightest margins
+      reading  lowest  output  highest  margin
+         5446     399     400      401       1
+          225    -105     -98      -95       3
+         2224      95     102      105       3
+         3257     195     198      205       3
+         4343     295     298      305       3
+
+    Bends (intervals narrowed by the guard)
+      At 2224: reading 3257 needs 198 to 202, but
+        any segment through reading 225 (-102 to -98) and reading 5446 (400 to 400) gives at most 192.
+
+    """
+  with_tool(() => {
+    expect run_command("-n 3 -r nearest --guard 3 --zero 1200", input: input)
+      == CommandResult { stdout: expected }
+  })
+}
+
+test "--zero works with --guard most and --sizes" with scenarios {
+  input =
+    header + "209,-105,-95\n1200,-5,5\n2211,95,105\n3274,195,205\n4347,295,305\n5451,395,405\n"
+  expected = """
+    Table: 3 entries (room for 3), rounded to the nearest, halves up
+      reading  output
+          209     -99
+         2211     101
+         5451     401
+    No shorter table keeps a guard of 4.
+    No wider guard fits.
+    Zero is held at reading 1200.
+
+    Tightest margins
+      reading  lowest  output  highest  margin
+          209    -105     -99      -95       4
+         2211      95     101      105       4
+         3274     195     199      205       4
+         4347     295     299      305       4
+         5451     395     401      405       4
+
+    Bends (intervals narrowed by the guard)
+      At 2211: reading 2211 needs 99 to 101, but
+        any segment through reading 209 (-101 to -99) and reading 5451 (399 to 401) gives at most 92.
+
+    What each size buys
+      entries  guard
+            2      0
+            3      4
+
+    """
+  with_tool(() => {
+    expect run_command("-n 3 -r nearest --guard most --sizes --zero 1200", input: input)
+      == CommandResult { stdout: expected }
+  })
+}
+
+test "a refusal says that it's about the zero, and doesn't show it as a measurement"
+    with scenarios {
+  with_tool(() => {
+    expect run_command("-n 2 -r up --zero 1500", input: lifted_pan) == refusal(
+      1,
+      "no table with zero at reading 1500 fits in 2 entries: these tolerances and that zero need 3",
+    )
+    expect run_command("-n 9 -r up --zero 2516", input: lifted_pan) == refusal(
+      1,
+      "no table with zero at reading 2516 exists: no output is inside both reading 2516 (96 to 104) and that zero",
+    )
+    expect run_command("-n 9 -r up --zero 2", input: header + "1,1,3\n2,-4,4\n") == refusal(
+      1,
+      "no table with zero at reading 2 exists: the output would have to fall between reading 1 (1 to 3) and that zero",
+    )
+    expect run_command("-n 9 -r up --guard 3 --zero 1", input: header + "1,-2,8\n2,20,30\n")
+      == refusal(1, "no table with zero at reading 1 that fits keeps a guard of 3: the widest is 2")
+  })
+}
+
+test "the zero is a whole number, and one of the readings" with scenarios {
+  with_tool(() => {
+    for reading in ["841", "-840", "1000000000000000001", "99999999999999999999"] {
+      expect run_command("-n 4 -r nearest --zero {reading}", input: even_pan)
+        == refusal(2, "--zero {reading} isn't one of the readings")
+    }
+
+    for text in ["840.5", "1e3", "x", "-", "+-840", ""] {
+      expect run_command("-n 4 -r nearest --zero={text}", input: even_pan)
+        == refusal(2, "--zero: must be a whole number (see --help)")
+    }
   })
 }
 

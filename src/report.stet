@@ -4,12 +4,14 @@ import ./bends { Bend }
 import ./calibrate { Calibration, TooLong }
 import ./columns { columns }
 import ./guards { Guarded, OutOfReach, Request }
-import ./instrument { Entry, Rounding, Table }
+import ./instrument { Entry, Rounding, Table, Value }
 import ./margins { Outcome }
 import ./measurements { Measurement }
 import ./promises
 import ./rules { has_table, needs_entries }
+import ./scopes { Scope, Scopes }
 import ./sizes { Comparison }
+import ./zero { zero_row }
 
 table rounding_words(rounding: Rounding) -> Str {
   :down    => "rounded down"
@@ -36,33 +38,52 @@ fn entry_lines(entries: [Entry]) -> Text {
   columns(["reading", "output"], entries.map(entry => ["{entry.reading}", "{entry.output}"].list()))
 }
 
-fn verdict_line(found: Calibration) -> Text {
+fn verdict_line(found: Calibration, scope: Scope) -> Text {
   claim every measurements: List<Measurement> {
     if needs_entries(measurements, found.lookup.rounding, found.lower_bound) {
       promises.is_true_verdict(result.bytes, found.lookup, measurements)
     }
   }
 
-  if found.is_shortest() { return "No shorter table exists.\n" }
-  "A larger --beam may find a shorter table. None has fewer than {found.lower_bound} entries.\n"
+  fewest = found.lower_bound
+  match (found.is_shortest(), scope) {
+    (true, :all_tables) => "No shorter table exists.\n"
+    (true, :zero_held) => "No shorter table holds the zero.\n"
+    (false, :all_tables) =>
+      "A larger --beam may find a shorter table. None has fewer than {fewest} entries.\n"
+    (false, :zero_held) => "A larger --beam may find a shorter table. None that holds the zero has fewer than {fewest} entries.\n"
+  }
 }
 
-pub fn table_section(found: Calibration, max_entries: Int) -> Text {
-  title_line(found.lookup, max_entries) + entry_lines(found.lookup.entries) + verdict_line(found)
+fn zero_line(zero: Value?) -> Text {
+  if zero is some(reading) { "Zero is held at reading {reading}.\n" } else { "" }
 }
 
-fn shorter_line(found: Guarded) -> Text {
+pub fn table_section(found: Calibration, max_entries: Int, zero: Value?, scope: Scope) -> Text {
+  title_line(found.lookup, max_entries)
+    + entry_lines(found.lookup.entries)
+    + verdict_line(found, scope)
+    + zero_line(zero)
+}
+
+fn shorter_line(found: Guarded, scope: Scope) -> Text {
   claim every measurements: List<Measurement>, max_entries: Int {
     if found.is_true(measurements, max_entries) {
       promises.is_true_of_shorter(result.bytes, found.lookup, found.guard, measurements)
     }
   }
 
-  if found.is_shortest { return "No shorter table keeps a guard of {found.guard}.\n" }
-  "A shorter table may keep a guard of {found.guard}.\n"
+  if not found.is_shortest {
+    return "A shorter table may keep a guard of {found.guard}.\n"
+  }
+
+  match scope {
+    :all_tables => "No shorter table keeps a guard of {found.guard}.\n"
+    :zero_held => "No shorter table holds the zero and keeps a guard of {found.guard}.\n"
+  }
 }
 
-fn wider_line(found: Guarded, request: Request) -> Text {
+fn wider_line(found: Guarded, request: Request, scope: Scope) -> Text {
   claim every measurements: List<Measurement>, max_entries: Int {
     if found.is_true(measurements, max_entries) and request.allows(found.guard) {
       promises.is_true_of_wider(
@@ -72,7 +93,11 @@ fn wider_line(found: Guarded, request: Request) -> Text {
   }
 
   if request is not :most { return "" }
-  if found.is_widest { "No wider guard fits.\n" } else { "A wider guard may fit.\n" }
+  if not found.is_widest { return "A wider guard may fit.\n" }
+  match scope {
+    :all_tables => "No wider guard fits.\n"
+    :zero_held => "No table that fits holds the zero and keeps a wider guard.\n"
+  }
 }
 
 fn too_narrow_line(guard: Int, measurements: [Measurement]) -> Text {
@@ -86,6 +111,8 @@ pub fn guarded_table_section(
   request: Request,
   measurements: [Measurement],
   max_entries: Int,
+  zero: Value?,
+  scopes: Scopes,
 ) -> Text {
   claim if found.is_true(measurements, max_entries) and request.allows(found.guard) {
     promises.shows_guarded_table(
@@ -95,9 +122,10 @@ pub fn guarded_table_section(
 
   title_line(found.lookup, max_entries)
     + entry_lines(found.lookup.entries)
-    + shorter_line(found)
-    + wider_line(found, request)
+    + shorter_line(found, scopes.shorter)
+    + wider_line(found, request, scopes.wider)
     + too_narrow_line(found.guard, measurements)
+    + zero_line(zero)
 }
 
 pub fn margins_section(outcomes: [Outcome]) -> Text {
@@ -117,9 +145,14 @@ fn miss_words(outcome: Outcome, doubt: Str) -> Text {
   "without this entry the table gives {outcome.output}{doubt}"
 }
 
-fn bend_lines(bend: Bend, is_shortest: Bool) -> Text {
-  // A miss only shows that this table needs the entry. One with other corners might not.
-  doubt = if is_shortest { "" } else { ". A shorter table may not need this bend" }
+// A miss only shows that this table needs the entry. One with other corners might not.
+table doubt_words(is_shortest: Bool, scope: Scope) -> Str {
+  true  | :all_tables => ""
+  true  | :zero_held  => ". A shorter table without the zero may not need this bend"
+  false | _           => ". A shorter table may not need this bend"
+}
+
+fn bend_lines(bend: Bend, doubt: Str) -> Text {
   (need, alternative) = match bend.cause {
     :obstacle(three) => {
       limit = if three.middle.lowest > three.straight.high {
@@ -139,17 +172,17 @@ fn bend_lines(bend: Bend, is_shortest: Bool) -> Text {
   "  At {bend.entry.reading}: {need}, but\n    {alternative}.\n"
 }
 
-fn bend_list(found: [Bend], is_shortest: Bool) -> Text {
+fn bend_list(found: [Bend], is_shortest: Bool, scope: Scope) -> Text {
   if found.is_empty() { return "  None.\n" }
-  found.map(bend => bend_lines(bend, is_shortest)).join("")
+  found.map(bend => bend_lines(bend, doubt_words(is_shortest, scope))).join("")
 }
 
-pub fn bends_section(found: [Bend], is_shortest: Bool) -> Text {
-  "Bends\n" + bend_list(found, is_shortest)
+pub fn bends_section(found: [Bend], is_shortest: Bool, scope: Scope) -> Text {
+  "Bends\n" + bend_list(found, is_shortest, scope)
 }
 
-pub fn guarded_bends_section(found: [Bend], is_shortest: Bool) -> Text {
-  "Bends (intervals narrowed by the guard)\n" + bend_list(found, is_shortest)
+pub fn guarded_bends_section(found: [Bend], is_shortest: Bool, scope: Scope) -> Text {
+  "Bends (intervals narrowed by the guard)\n" + bend_list(found, is_shortest, scope)
 }
 
 pub fn sizes_section(found: Comparison) -> Text {
@@ -160,17 +193,31 @@ pub fn sizes_section(found: Comparison) -> Text {
   "What each size buys\n" + columns(["entries", "guard"], rows) + doubt
 }
 
-pub fn conflict(found: Conflict) -> Text {
+// How a refusal begins. With a zero, it says nothing of the tables that don't hold it.
+fn no_table(zero: Value?) -> Text {
+  if zero is some(reading) { "no table with zero at reading {reading}" } else { "no table" }
+}
+
+fn demand_words(one: Measurement, zero: Value?) -> Text {
+  if zero is some(reading) and one == zero_row(reading) {
+    "that zero"
+  } else {
+    measurement_words(one)
+  }
+}
+
+pub fn conflict(found: Conflict, zero: Value?) -> Text {
   harm = if found.earlier.reading == found.later.reading {
     "no output is inside both"
   } else {
     "the output would have to fall between"
   }
 
-  "no table exists: {harm} {measurement_words(found.earlier)} and {measurement_words(found.later)}"
+  both = "{demand_words(found.earlier, zero)} and {demand_words(found.later, zero)}"
+  "{no_table(zero)} exists: {harm} {both}"
 }
 
-pub fn too_long(refusal: TooLong, max_entries: Int) -> Text {
+pub fn too_long(refusal: TooLong, max_entries: Int, zero: Value?) -> Text {
   claim every measurements: List<Measurement>, rounding: Rounding {
     if refusal.entry_count > max_entries
         and needs_entries(measurements, rounding, refusal.lower_bound)
@@ -180,17 +227,18 @@ pub fn too_long(refusal: TooLong, max_entries: Int) -> Text {
   }
 
   room = entry_words(max_entries)
+  demands = if zero is none { "these tolerances" } else { "these tolerances and that zero" }
   if refusal.lower_bound >= refusal.entry_count {
-    "no table fits in {room}: these tolerances need {refusal.entry_count}"
+    "{no_table(zero)} fits in {room}: {demands} need {refusal.entry_count}"
   } else if refusal.lower_bound > max_entries {
-    "no table fits in {room}: these tolerances need {refusal.lower_bound} to {refusal.entry_count}"
+    "{no_table(zero)} fits in {room}: {demands} need {refusal.lower_bound} to {refusal.entry_count}"
   } else {
-    "no table was found that fits in {room}: the shortest found has "
+    "{no_table(zero)} was found that fits in {room}: the shortest found has "
       + "{refusal.entry_count}, but a larger --beam may do better"
   }
 }
 
-pub fn out_of_reach(refusal: OutOfReach) -> Text {
+pub fn out_of_reach(refusal: OutOfReach, zero: Value?) -> Text {
   claim every measurements: List<Measurement>, rounding: Rounding, max_entries: Int {
     if refusal.is_true(measurements, rounding, max_entries) {
       promises.is_true_guard_refusal(
@@ -200,9 +248,9 @@ pub fn out_of_reach(refusal: OutOfReach) -> Text {
   }
 
   if refusal.is_certain {
-    "no table that fits keeps a guard of {refusal.guard}: the widest is {refusal.widest}"
+    "{no_table(zero)} that fits keeps a guard of {refusal.guard}: the widest is {refusal.widest}"
   } else {
-    "no table was found that fits and keeps a guard of {refusal.guard}: "
+    "{no_table(zero)} was found that fits and keeps a guard of {refusal.guard}: "
       + "the widest found is {refusal.widest}"
   }
 }

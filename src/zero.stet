@@ -3,6 +3,29 @@
 import ./instrument { Value }
 import ./measurements { Measurement }
 
+// This is kept as it was typed, so that one too large for any reading can still be named.
+pub type WholeNumber = Text where is_whole_number(it), "must be a whole number"
+
+fn is_whole_number(text: Str) -> Bool {
+  digits = text.strip_prefix("-") else text.trim_prefix("+")
+  not digits.is_empty() and digits.bytes.all(byte => byte.is_digit())
+}
+
+pub data NotMeasured { named: Text }
+
+NotMeasured is Shown {
+  fn text(self) -> LogLine { "--zero {@named} isn't one of the readings" }
+}
+
+// Returns the reading that the user named, if they named one.
+pub fn find_zero(named: WholeNumber?, measurements: [Measurement]) -> Value? {
+  text = named else return none
+  number = text.to_int()
+  empty = measurements.first_where(one => one.reading == number)
+    else fail NotMeasured { named: text }
+  empty.reading
+}
+
 pub fn zero_row(reading: Value) -> Measurement { Measurement { reading, lowest: 0, highest: 0 } }
 
 // Returns the rows that a table has to meet.
