@@ -2,7 +2,7 @@
 import server/scenarios { CommandResult, run_command }
 import ./instrument { Entry }
 import ./model
-import ./samples { Steps, measured, roomy_walk, walk }
+import ./samples { Steps, around_zero, measured, roomy_walk, walk }
 
 const header = "reading,lowest,highest\n"
 const knee = header + "0,0,0\n10,9,11\n20,20,20\n30,48,52\n40,80,80\n"
@@ -529,6 +529,45 @@ test "the zero is a whole number, and one of the readings" with scenarios {
   })
 }
 
+test "a zero that costs an entry isn't said to leave no shorter table" with scenarios {
+  expected = """
+    Table: 3 entries (room for 3), rounded down
+      reading  output
+            0     -10
+           10       0
+           20      20
+    No shorter table holds the zero.
+    Zero is held at reading 10.
+
+    Tightest margins
+      reading  lowest  output  highest  margin
+            0     -10     -10      -10       0
+
+    Bends
+      At 10: zero is held at reading 10, but
+        without this entry the table gives 5. A shorter table without the zero may not need this bend.
+
+    """
+  input = header + "0,-10,-10\n10,-6,6\n20,20,20\n"
+  with_tool(() => {
+    expect run_command("-n 3 -r down --margins 1", input: input).stdout.starts_with("Table: 2")
+    expect run_command("-n 3 -r down --margins 1 --zero 10", input: input)
+      == CommandResult { stdout: expected }
+  })
+}
+
+test "a zero that costs some guard isn't said to leave no wider one" with scenarios {
+  with_tool(() => {
+    expect run_command(
+      "-n 9 -r up --guard most --zero 1",
+      input: header + "1,-2,8\n2,20,30\n",
+    ).stdout
+      .contains(
+        "No shorter table keeps a guard of 2.\nNo table that fits holds the zero and keeps a wider guard.\n"
+      )
+  })
+}
+
 fn numbers_in(line: Str) -> List<Int> {
   line.words().filter_map(word => word.trim_chars(punctuation).to_int())
 }
@@ -552,10 +591,9 @@ fn expect_true_cause(
   entries: [Entry],
   at: Int,
   rounding: Rounding,
-  is_shortest: Bool,
+  doubt: Str,
 ) {
   if numbers_in(line) is [output] {
-    doubt = if is_shortest { "" } else { " A shorter table may not need this bend." }
     expect line == "    without this entry the table gives {output}.{doubt}"
     expect output == model.output_at(entries[..at] + entries[at + 1..], rounding, needed.reading)
     expect output < needed.lowest or output > needed.highest
@@ -579,20 +617,33 @@ fn expect_true_cause(
   expect model.fewest_entries([left, past, right], rounding) != 2
 }
 
+fn doubt_unless(is_shortest: Bool) -> Str {
+  if is_shortest { "" } else { " A shorter table may not need this bend." }
+}
+
 fn expect_bends(
   section: Str,
   given: [Measurement],
   entries: [Entry],
   rounding: Rounding,
-  is_shortest: Bool,
+  doubt: Str,
+  zero: Int? = none,
 ) {
   lines = section.lines()
   expect lines.size == max(2 * entries.size - 3, 2)
   for at in 1..entries.size - 1 {
+    if zero is some(reading)
+        and lines[2 * at - 1]
+          == "  At {entries[at].reading}: zero is held at reading {reading}, but" {
+      expect model.segment_fits(given, entries[at - 1], entries[at + 1], rounding)
+      expect_true_cause(lines[2 * at], measured(reading, 0, 0), given, entries, at, rounding, doubt)
+      continue
+    }
+
     [bend, reading, lowest, highest] = numbers_in(lines[2 * at - 1]) else panic("it has four")
     needed = measured(reading, lowest, highest)
     expect bend == entries[at].reading and given.has(needed)
-    expect_true_cause(lines[2 * at], needed, given, entries, at, rounding, is_shortest)
+    expect_true_cause(lines[2 * at], needed, given, entries, at, rounding, doubt)
   }
 }
 
@@ -635,7 +686,7 @@ test "all that's printed with a table agrees with the model" (
     }
 
     expect_margins(margins_text, given, entries, rounding)
-    expect_bends(bends_text, given, entries, rounding, is_shortest)
+    expect_bends(bends_text, given, entries, rounding, doubt_unless(is_shortest))
   })
 }
 
@@ -686,7 +737,13 @@ fn expect_guarded(
 
   expect_margins(margins_text, given, entries, rounding)
   expect bends_text.starts_with("Bends (intervals narrowed by the guard)\n")
-  expect_bends(bends_text, model.with_guard(given, guard), entries, rounding, is_shortest)
+  expect_bends(
+    bends_text,
+    model.with_guard(given, guard),
+    entries,
+    rounding,
+    doubt_unless(is_shortest),
+  )
   (entries, guard)
 }
 
@@ -736,6 +793,151 @@ test "all that's printed with a guard agrees with the model" (
           fewest.find_last_where(count => count <= entries.size) else panic("it fits")
         expect model.keeps_guard(given, entries, rounding, widest_in_size)
       }
+    }
+  })
+}
+
+// The fewest entries by guard, for all tables and for those that give 0 at `zero`.
+data Fewest { zero: Int, overall: List<Int>, held: List<Int> }
+
+// Reads back a table that holds a zero, and checks all that's said of it against the model. Returns
+// its entries, and its guard or 0.
+fn expect_held(
+  output: Str,
+  given: [Measurement],
+  rounding: Rounding,
+  fewest: Fewest,
+  max_entries: Int,
+  request: guards.Request?,
+  is_thinned: Bool,
+) -> (List<Entry>, Int) {
+  [table_text, margins_text, bends_text, ..] =
+    output.split_text("\n\n").list() else panic("there are three sections")
+  lines = table_text.lines()
+  size = numbers_in(lines[0])[0]
+  entries = lines[2..2 + size].map(numbers_in).map(row => Entry { reading: row[0], output: row[1] })
+  verdict = lines[2 + size]
+  guard = if request is none { 0 } else { numbers_in(verdict)[0] }
+  expect size <= max_entries and model.is_good_table(given, entries, rounding)
+  expect model.keeps_guard(given, entries, rounding, guard)
+  expect model.output_at(entries, rounding, fewest.zero) == 0
+
+  // A full search makes the strongest statement that's true. A thinned one makes a true one.
+  is_shortest = size == fewest.overall[guard]
+  is_shortest_held = size == fewest.held[guard]
+  bound = numbers_in(verdict).first() else size
+  unsure = "A larger --beam may find a shorter table. None"
+  about_shorter: List<(Bool, Text)> = if request is none {
+    [
+      (is_shortest, "No shorter table exists."),
+      (is_shortest_held, "No shorter table holds the zero."),
+      (bound <= fewest.overall[0], "{unsure} has fewer than {bound} entries."),
+      (bound <= fewest.held[0], "{unsure} that holds the zero has fewer than {bound} entries."),
+    ]
+  } else {
+    [
+      (is_shortest, "No shorter table keeps a guard of {guard}."),
+      (is_shortest_held, "No shorter table holds the zero and keeps a guard of {guard}."),
+      (true, "A shorter table may keep a guard of {guard}."),
+    ]
+  }
+
+  expect is_thinned or is_shortest_held
+  expect_one_of(verdict, about_shorter, is_thinned)
+
+  var rest = lines[3 + size..]
+  if request is some(:most) {
+    is_widest = fewest.overall[guard + 1..].all(count => count > max_entries)
+    is_widest_held = fewest.held[guard + 1..].all(count => count > max_entries)
+    about_wider: List<(Bool, Text)> = [
+      (is_widest, "No wider guard fits."),
+      (is_widest_held, "No table that fits holds the zero and keeps a wider guard."),
+      (true, "A wider guard may fit."),
+    ]
+    expect is_thinned or is_widest_held
+    expect_one_of(rest[0], about_wider, is_thinned)
+    rest = rest[1..]
+  }
+
+  narrow = given.count(one => one.highest - one.lowest < 2 * guard)
+  counted = if narrow > 0 {
+    "Too narrow for the guard: {narrow} of {given.size} rows.\n"
+  } else {
+    ""
+  }
+
+  expect rest.join("\n") == "{counted}Zero is held at reading {fewest.zero}."
+
+  expect_margins(margins_text, given, entries, rounding)
+  doubt = if not verdict.starts_with("No shorter") {
+    " A shorter table may not need this bend."
+  } else if verdict.contains("zero") {
+    " A shorter table without the zero may not need this bend."
+  } else {
+    ""
+  }
+
+  expect_bends(bends_text, model.with_guard(given, guard), entries, rounding, doubt, fewest.zero)
+  (entries, guard)
+}
+
+// Each statement comes with whether it's true, and the strongest is first.
+fn expect_one_of(line: Str, statements: [(Bool, Text)], is_thinned: Bool) {
+  truths = statements.filter(pair => pair.0).map(pair => pair.1)
+  expect if is_thinned { truths.any(truth => truth == line) } else { truths[0] == line }
+}
+
+test "all that's printed with a zero agrees with the model" (
+  steps: Steps,
+  rounding: Rounding,
+  max_entries: Room,
+  choice: u8,
+  is_thinned: Bool,
+) with scenarios {
+  (given, zero) = around_zero(roomy_walk(steps), choice)
+  held = model.fewest_by_guard(given, rounding, zero)
+  fewest = Fewest { zero, overall: model.fewest_by_guard(given, rounding), held }
+  input = sheet_of(given)
+  beam = if is_thinned { " --beam 4" } else { "" }
+  arguments = "-n {max_entries} -r {rounding.name} --zero {zero}{beam}"
+  with_tool(() => {
+    plain = run_command(arguments, input: input)
+    most = run_command("{arguments} --guard most --sizes", input: input)
+    if plain.exit_code != 0 {
+      expect plain.exit_code == 1 and plain.stdout == "" and most == plain
+      expect plain.stderr.starts_with("caltable: no table with zero at reading {zero} ")
+      expect held.all(count => count > max_entries) or plain.stderr.contains("may do better")
+      expect is_thinned or not plain.stderr.contains("may do better")
+      return
+    }
+
+    _ = expect_held(plain.stdout, given, rounding, fewest, max_entries, none, is_thinned)
+    (_, widest) = expect_held(most.stdout, given, rounding, fewest, max_entries, :most, is_thinned)
+
+    (_, some(sizes_text)) = most.stdout.cut_text("  entries  guard\n") else panic("it lists sizes")
+    rows = sizes_text.lines().map(numbers_in).filter(row => not row.is_empty())
+    best = List
+      .filled_by(max_entries, at => at + 1)
+      .filter_map(
+        size => held.find_last_where(count => count == size).map(guard => [size, guard].list())
+      )
+    expect rows.all(row => held[row[1]] <= row[0])
+    expect if sizes_text.contains("may do better") { is_thinned } else { rows == best }
+
+    for guard in 0..=widest {
+      run = run_command("{arguments} --guard {guard}", input: input)
+      (entries, printed) =
+        expect_held(run.stdout, given, rounding, fewest, max_entries, :at_least(guard), is_thinned)
+      widest_in_size = held.find_last_where(count => count <= entries.size) else panic("it fits")
+      expect printed == guard
+      expect is_thinned or model.keeps_guard(given, entries, rounding, widest_in_size)
+    }
+
+    if not is_thinned {
+      expect run_command("{arguments} --guard {widest + 1}", input: input) == refusal(
+        1,
+        "no table with zero at reading {zero} that fits keeps a guard of {widest + 1}: the widest is {widest}",
+      )
     }
   })
 }
