@@ -9,6 +9,7 @@ import ./search { Beam }
 fn chain_with_margin(
   measurements: [Measurement],
   margin: Int,
+  max_entries: Int,
   rounding: Rounding,
   beam: Beam,
   zero: Value?,
@@ -22,7 +23,7 @@ fn chain_with_margin(
     return none
   }
 
-  search.find_chain(tightened, rounding, beam).entries
+  search.find_chain_within(tightened, rounding, beam, max_entries, is_strict: true)?.entries
 }
 
 // Bisects for the largest margin. Each step is a whole search, so it stops within 1% of that.
@@ -36,8 +37,7 @@ pub fn center(
   var best = entries, achieved = 0, ceiling = largest_half_width(measurements)
   while ceiling - achieved > achieved / 100 {
     margin = achieved + (ceiling - achieved).ceil_div(2)
-    if chain_with_margin(measurements, margin, rounding, beam, zero) is some(chain)
-        and chain.size <= best.size {
+    if chain_with_margin(measurements, margin, best.size, rounding, beam, zero) is some(chain) {
       best = chain
       achieved = margin
     } else {

@@ -51,16 +51,18 @@ pub fn find_chain(bands: [Measurement], rounding: Rounding, beam: Beam) -> Chain
 }
 
 // Does the same, but gives up once it's certain that no chain fits in `max_entries`. A sampled
-// search may still return one that's longer.
+// search may still return one that's longer, unless `is_strict` has it give up then too.
 pub fn find_chain_within(
   bands: [Measurement],
   rounding: Rounding,
   beam: Beam,
   max_entries: Int,
+  is_strict: Bool = false,
 ) -> Chain? {
   require bands.size > 0
   proved require readings_rise(bands)
-  claim needs_entries(bands, rounding, result?.lower_bound else max_entries + 1)
+  claim if result is some(chain) { needs_entries(bands, rounding, chain.lower_bound) }
+  claim if result is none and not is_strict { needs_entries(bands, rounding, max_entries + 1) }
 
   var search = Search(bands, rounding, beam)
   proof first_entries_are_reached(search)
@@ -79,6 +81,9 @@ pub fn find_chain_within(
       lower_bound += 1
       if lower_bound > max_entries { return none }
     }
+
+    // Another round would make a chain of `rounds.size + 2` entries.
+    if is_strict and rounds.size + 2 > max_entries { return none }
 
     spec before = search
     frontier = search.end_round()

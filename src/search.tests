@@ -58,6 +58,19 @@ test "a search with a size limit gives up just when no chain fits" (
   }
 }
 
+test "a strict search gives up just when its chain wouldn't fit" (
+  steps: Steps,
+  rounding: Rounding,
+  beam: NarrowBeam,
+) {
+  bands = tighten(walk(steps)) catch _ { return }
+  chain = find_chain(bands, rounding, beam)
+  for size in 1..=bands.size {
+    found = find_chain_within(bands, rounding, beam, size, is_strict: true)
+    expect if chain.entries.size <= size { found == chain } else { found is none }
+  }
+}
+
 test "a size is ruled out just when no chain fits, unless the beam is too narrow to tell" (
   steps: Steps,
   rounding: Rounding,
