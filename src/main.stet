@@ -11,11 +11,11 @@ import ./margins
 import ./measurements { Measurement }
 import ./promises
 import ./report
-import ./rules { is_good, is_narrowed, keeps_guard }
+import ./rules { and_zero, holds_zero, is_good, is_narrowed, keeps_guard }
 import ./scopes
 import ./search { Beam }
 import ./sizes
-import ./zero { WholeNumber, find_zero, with_zero }
+import ./zero { WholeNumber, find_zero, is_just_a_row, with_zero }
 
 const exit_no_table = 1
 const exit_bad_input = 2
@@ -75,7 +75,8 @@ fn main() -> u8 {
 
   claim before calibrate(used, rounding, max_entries, _, _) {
     last read_measurements returned supplied
-      and used == supplied
+      and last find_zero returned zero
+      and used == and_zero(supplied, zero)
       and last cli.read<Options> returned asked
       and rounding == asked.rounding
       and max_entries == asked.max_entries
@@ -85,25 +86,35 @@ fn main() -> u8 {
     last cli.read<Options> returned asked and identical(file, asked.file)
   }
 
-  // What's written begins with a table that meets those measurements, under the rounding and
-  // within the size limit that the user gave.
+  claim before find_zero(named, used) {
+    last cli.read<Options> returned asked
+      and named == asked.zero
+      and last read_measurements returned supplied
+      and used == supplied
+  }
+
+  // What's written begins with a table that meets those measurements and holds that zero, under the
+  // rounding and within the size limit that the user gave.
   claim before io.write_stdout(text) {
     last cli.read<Options> returned asked
       and last read_measurements returned supplied
+      and last find_zero returned zero
       and if asked.guard is some(request) {
         last guards.keep returned kept
           and kept.lookup.rounding == asked.rounding
           and kept.lookup.entries.size <= asked.max_entries
           and keeps_guard(kept.lookup, supplied, kept.guard)
+          and holds_zero(kept.lookup, zero)
           and promises.shows_guarded_table(
-            text, kept.lookup, kept.guard, request, asked.max_entries, supplied,
+            text, kept.lookup, kept.guard, request, asked.max_entries, supplied, zero,
           )
       } else {
         last calibrate returned accepted
           and accepted.lookup.rounding == asked.rounding
           and accepted.lookup.entries.size <= asked.max_entries
           and is_good(accepted.lookup, supplied)
-          and promises.shows_table(text, accepted.lookup, asked.max_entries, supplied)
+          and holds_zero(accepted.lookup, zero)
+          and promises.shows_table(text, accepted.lookup, asked.max_entries, supplied, zero)
       }
   }
 
@@ -111,9 +122,10 @@ fn main() -> u8 {
   claim before io.write_stdout(text) {
     last cli.read<Options> returned asked
       and last read_measurements returned supplied
+      and last find_zero returned zero
       and if asked.sizes {
         last sizes.compare returned comparison
-          and comparison.is_true(supplied, asked.rounding, asked.max_entries)
+          and comparison.is_true(and_zero(supplied, zero), asked.rounding, asked.max_entries)
           and last report.sizes_section returned section
           and promises.shows_sizes(section.bytes, comparison)
           and text.ends_with(section.bytes)
@@ -133,8 +145,10 @@ fn main() -> u8 {
       }
   }
 
-  claim before bends.explain(lookup, used, _) {
+  claim before bends.explain(lookup, used, held) {
     last cli.read<Options> returned asked
+      and last find_zero returned zero
+      and held == zero
       and last read_measurements returned supplied
       and if asked.guard is none {
         last calibrate returned accepted and lookup == accepted.lookup and used == supplied
@@ -154,14 +168,27 @@ fn main() -> u8 {
     if exit_code == exit_no_table {
       last cli.read<Options> returned asked
         and last read_measurements returned supplied
-        and (promises.is_true_refusal(message.bytes, supplied, asked.rounding, asked.max_entries)
+        and last find_zero returned zero
+        and (promises.is_true_refusal(
+          message.bytes,
+          and_zero(supplied, zero),
+          asked.rounding,
+          asked.max_entries,
+          zero,
+        )
           or (asked.guard is some(:at_least(guard))
             and promises.is_true_guard_refusal(
-              message.bytes, guard, supplied, asked.rounding, asked.max_entries,
+              message.bytes,
+              guard,
+              and_zero(supplied, zero),
+              asked.rounding,
+              asked.max_entries,
+              zero,
             )))
     }
   }
 
+  claim after find_zero(_, _) failed _ { result == exit_bad_input and complain called }
   claim after calibrate(_, _, _, _, _) failed _ { result == exit_no_table and complain called }
   claim after guards.keep(_, _, _, _, _) failed _ { result == exit_no_table and complain called }
   claim after read_measurements(_) returned _ { (result == 0) == io.write_stdout returned _ }
@@ -184,6 +211,7 @@ fn main() -> u8 {
       return complain(exit_no_table, report.out_of_reach(e, zero))
     }
 
+    proof is_just_a_row(kept.lookup, given, zero, kept.guard)
     scope = scopes.of_guarded(kept, request, given, zero, options.max_entries, options.beam)
     narrowed = margins.narrowed_by(given, kept.guard)
     [
@@ -196,6 +224,7 @@ fn main() -> u8 {
       ),
     ]
   } else {
+    proof is_just_a_row(found.lookup, given, zero, 0)
     scope = scopes.of_plain(found, given, zero, options.beam)
     [
       report.table_section(found, options.max_entries, zero, scope),
@@ -204,12 +233,15 @@ fn main() -> u8 {
     ]
   }
 
+  spec table_text = sections[0]
   if options.sizes {
     comparison = sizes.compare(found, demands, options.max_entries, options.beam)
     sections.push(report.sizes_section(comparison))
   }
 
-  io.write_stdout(sections.join("\n")) catch e {
+  output = sections.join("\n")
+  prove table_text.bytes.is_prefix_of(output.bytes)
+  io.write_stdout(output) catch e {
     return complain(exit_output_lost, "the output is incomplete: {e}")
   }
 

@@ -9,7 +9,7 @@ import ./margins { Outcome }
 import ./measurements { Measurement }
 import ./promises
 import ./rules { has_table, needs_entries }
-import ./scopes { Scope, Scopes }
+import ./scopes { Scope, Scopes, is_true_of_plain }
 import ./sizes { Comparison }
 import ./zero { zero_row }
 
@@ -39,9 +39,9 @@ fn entry_lines(entries: [Entry]) -> Text {
 }
 
 fn verdict_line(found: Calibration, scope: Scope) -> Text {
-  claim every measurements: List<Measurement> {
-    if needs_entries(measurements, found.lookup.rounding, found.lower_bound) {
-      promises.is_true_verdict(result.bytes, found.lookup, measurements)
+  claim every measurements: List<Measurement>, zero: Value? {
+    if is_true_of_plain(scope, found, measurements, zero) {
+      promises.is_true_verdict(result.bytes, found.lookup, measurements, zero)
     }
   }
 
@@ -60,16 +60,22 @@ fn zero_line(zero: Value?) -> Text {
 }
 
 pub fn table_section(found: Calibration, max_entries: Int, zero: Value?, scope: Scope) -> Text {
+  claim every measurements: List<Measurement> {
+    if is_true_of_plain(scope, found, measurements, zero) {
+      promises.shows_table(result.bytes, found.lookup, max_entries, measurements, zero)
+    }
+  }
+
   title_line(found.lookup, max_entries)
     + entry_lines(found.lookup.entries)
     + verdict_line(found, scope)
     + zero_line(zero)
 }
 
-fn shorter_line(found: Guarded, scope: Scope) -> Text {
-  claim every measurements: List<Measurement>, max_entries: Int {
-    if found.is_true(measurements, max_entries) {
-      promises.is_true_of_shorter(result.bytes, found.lookup, found.guard, measurements)
+fn shorter_line(found: Guarded, scopes: Scopes) -> Text {
+  claim every measurements: List<Measurement>, zero: Value?, request: Request, max_entries: Int {
+    if scopes.are_true(found, request, measurements, zero, max_entries) {
+      promises.is_true_of_shorter(result.bytes, found.lookup, found.guard, measurements, zero)
     }
   }
 
@@ -77,24 +83,25 @@ fn shorter_line(found: Guarded, scope: Scope) -> Text {
     return "A shorter table may keep a guard of {found.guard}.\n"
   }
 
-  match scope {
+  match scopes.shorter {
     :all_tables => "No shorter table keeps a guard of {found.guard}.\n"
     :zero_held => "No shorter table holds the zero and keeps a guard of {found.guard}.\n"
   }
 }
 
-fn wider_line(found: Guarded, request: Request, scope: Scope) -> Text {
-  claim every measurements: List<Measurement>, max_entries: Int {
-    if found.is_true(measurements, max_entries) and request.allows(found.guard) {
+fn wider_line(found: Guarded, request: Request, scopes: Scopes) -> Text {
+  claim every measurements: List<Measurement>, zero: Value?, max_entries: Int {
+    if scopes.are_true(found, request, measurements, zero, max_entries)
+        and request.allows(found.guard) {
       promises.is_true_of_wider(
-        result.bytes, request, found.guard, measurements, found.lookup.rounding, max_entries,
+        result.bytes, request, found.guard, measurements, found.lookup.rounding, max_entries, zero,
       )
     }
   }
 
   if request is not :most { return "" }
   if not found.is_widest { return "A wider guard may fit.\n" }
-  match scope {
+  match scopes.wider {
     :all_tables => "No wider guard fits.\n"
     :zero_held => "No table that fits holds the zero and keeps a wider guard.\n"
   }
@@ -114,16 +121,17 @@ pub fn guarded_table_section(
   zero: Value?,
   scopes: Scopes,
 ) -> Text {
-  claim if found.is_true(measurements, max_entries) and request.allows(found.guard) {
+  claim if scopes.are_true(found, request, measurements, zero, max_entries)
+      and request.allows(found.guard) {
     promises.shows_guarded_table(
-      result.bytes, found.lookup, found.guard, request, max_entries, measurements,
+      result.bytes, found.lookup, found.guard, request, max_entries, measurements, zero,
     )
   }
 
   title_line(found.lookup, max_entries)
     + entry_lines(found.lookup.entries)
-    + shorter_line(found, scopes.shorter)
-    + wider_line(found, request, scopes.wider)
+    + shorter_line(found, scopes)
+    + wider_line(found, request, scopes)
     + too_narrow_line(found.guard, measurements)
     + zero_line(zero)
 }
@@ -195,6 +203,8 @@ pub fn sizes_section(found: Comparison) -> Text {
 
 // How a refusal begins. With a zero, it says nothing of the tables that don't hold it.
 fn no_table(zero: Value?) -> Text {
+  claim result.bytes == promises.no_table(zero)
+
   if zero is some(reading) { "no table with zero at reading {reading}" } else { "no table" }
 }
 
@@ -217,21 +227,27 @@ pub fn conflict(found: Conflict, zero: Value?) -> Text {
   "{no_table(zero)} exists: {harm} {both}"
 }
 
+fn demand_names(zero: Value?) -> Text {
+  claim result.bytes == promises.demand_names(zero)
+
+  if zero is none { "these tolerances" } else { "these tolerances and that zero" }
+}
+
 pub fn too_long(refusal: TooLong, max_entries: Int, zero: Value?) -> Text {
-  claim every measurements: List<Measurement>, rounding: Rounding {
+  claim every demands: List<Measurement>, rounding: Rounding {
     if refusal.entry_count > max_entries
-        and needs_entries(measurements, rounding, refusal.lower_bound)
-        and has_table(measurements, rounding, refusal.entry_count) {
-      promises.is_true_size_refusal(result.bytes, measurements, rounding, max_entries)
+        and needs_entries(demands, rounding, refusal.lower_bound)
+        and has_table(demands, rounding, refusal.entry_count) {
+      promises.is_true_size_refusal(result.bytes, demands, rounding, max_entries, zero)
     }
   }
 
   room = entry_words(max_entries)
-  demands = if zero is none { "these tolerances" } else { "these tolerances and that zero" }
+  needing = demand_names(zero)
   if refusal.lower_bound >= refusal.entry_count {
-    "{no_table(zero)} fits in {room}: {demands} need {refusal.entry_count}"
+    "{no_table(zero)} fits in {room}: {needing} need {refusal.entry_count}"
   } else if refusal.lower_bound > max_entries {
-    "{no_table(zero)} fits in {room}: {demands} need {refusal.lower_bound} to {refusal.entry_count}"
+    "{no_table(zero)} fits in {room}: {needing} need {refusal.lower_bound} to {refusal.entry_count}"
   } else {
     "{no_table(zero)} was found that fits in {room}: the shortest found has "
       + "{refusal.entry_count}, but a larger --beam may do better"
@@ -239,10 +255,10 @@ pub fn too_long(refusal: TooLong, max_entries: Int, zero: Value?) -> Text {
 }
 
 pub fn out_of_reach(refusal: OutOfReach, zero: Value?) -> Text {
-  claim every measurements: List<Measurement>, rounding: Rounding, max_entries: Int {
-    if refusal.is_true(measurements, rounding, max_entries) {
+  claim every demands: List<Measurement>, rounding: Rounding, max_entries: Int {
+    if refusal.is_true(demands, rounding, max_entries) {
       promises.is_true_guard_refusal(
-        result.bytes, refusal.guard, measurements, rounding, max_entries,
+        result.bytes, refusal.guard, demands, rounding, max_entries, zero,
       )
     }
   }

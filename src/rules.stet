@@ -1,6 +1,6 @@
 // What the spec asks of a table, in the terms that the claims use. That its entries are in order
 // and its output never falls is part of being a `Table`.
-import ./instrument { Entry, Rounding, Table, gives }
+import ./instrument { Entry, Rounding, Table, Value, gives }
 import ./measurements { Measurement }
 
 pub spec fn meets(lookup: Table, one: Measurement) -> Bool {
@@ -22,6 +22,22 @@ pub spec fn is_measured(reading: Int, measurements: [Measurement]) -> Bool {
 pub spec fn is_good(lookup: Table, measurements: [Measurement]) -> Bool {
   (every one in measurements { meets(lookup, one) })
     and every entry in lookup.entries { is_measured(entry.reading, measurements) }
+}
+
+// Says that the table gives exactly 0 at the empty pan's reading, if there is one.
+pub spec fn holds_zero(lookup: Table, zero: Value?) -> Bool {
+  if zero is some(reading) {
+    lookup.covers(reading) and lookup.output_at(reading) == 0
+  } else {
+    true
+  }
+}
+
+// The rows that stand for the measurements and the zero together. `zero.is_just_a_row` shows that
+// a rule about these is the same rule about the measurements, among the tables that hold the zero.
+pub spec fn and_zero(measurements: [Measurement], zero: Value?) -> [Measurement] {
+  reading = zero else return measurements
+  measurements + [Measurement { reading, lowest: 0, highest: 0 }]
 }
 
 // Says that no good table has fewer than `count` entries.

@@ -109,12 +109,23 @@ pub fn rules_out(bands: [Measurement], rounding: Rounding, beam: Beam, max_entri
   claim if result { needs_entries(bands, rounding, max_entries + 1) }
 
   var search = Search(bands, rounding, beam), lower_bound = 1
+  proof first_entries_are_reached(search)
   while lower_bound <= max_entries {
+    invariant search.bands == bands and search.rounding == rounding
+    invariant lower_bound >= 1 and needs_entries(bands, rounding, lower_bound)
+    invariant every output: Value { not search.reached_earlier[bands.size - 1].has(output) }
+    invariant search.has_left_every_earlier_corner()
+    invariant search.has_reached_every_entry(lower_bound - 1)
+
     if not search.reached_now[bands.size - 1].is_empty() { return false }
+    proof no_table_has_ended(search, lower_bound)
     if lower_bound == max_entries { break }
+
+    spec before = search
     frontier = search.end_round()
     if not search.fits_beam(frontier) { return false }
     search.go_on_from(frontier)
+    proof next_entries_are_reached(before, search, lower_bound - 1)
     lower_bound += 1
   }
 
