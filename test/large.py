@@ -21,11 +21,15 @@ def output_at(readings, outputs, rounding, reading):
     return outputs[at - 1] + rise + goes_up
 
 
-def check_bends(name, lines, rows, readings, outputs, rounding, is_shortest):
+def check_bends(name, lines, rows, readings, outputs, rounding, is_shortest, zero):
     for at in range(1, len(readings) - 1):
         needed, cause = (tuple(map(int, re.findall(r"-?\d+", line))) for line in lines[2 * at - 1 : 2 * at + 1])
-        reading, lowest, highest = needed[1:]
-        assert needed[1:] in rows, (name, at)
+        if lines[2 * at - 1].endswith(f": zero is held at reading {zero}, but"):
+            reading, lowest, highest = zero, 0, 0
+        else:
+            reading, lowest, highest = needed[1:]
+            assert needed[1:] in rows, (name, at)
+
         if len(cause) == 1:
             neighbors = slice(at - 1, at + 2, 2)
             assert cause[0] == output_at(readings[neighbors], outputs[neighbors], rounding, reading), (name, at)
@@ -70,6 +74,11 @@ def check(name, rows, rounding, max_entries, *options):
     assert readings[0] == min(measured) and readings[-1] == max(measured), name
     assert list(readings) == sorted(set(readings)) and list(outputs) == sorted(outputs), name
 
+    zero = int(options[options.index("--zero") + 1]) if "--zero" in options else None
+    if zero is not None:
+        assert output_at(readings, outputs, rounding, zero) == 0, name
+        assert table[-1] == f"Zero is held at reading {zero}.", name
+
     outcomes = []
     for reading, lowest, highest in rows:
         output = output_at(readings, outputs, rounding, reading)
@@ -82,7 +91,8 @@ def check(name, rows, rounding, max_entries, *options):
         assert bends[1:] == ["  None."], name
     else:
         assert [int(line.split()[1][:-1]) for line in bends[1::2]] == list(readings[1:-1]), name
-    check_bends(name, bends, set(narrowed(rows, guard)), readings, outputs, rounding, verdict.startswith("No shorter"))
+    is_shortest = verdict.startswith("No shorter") and "zero" not in verdict
+    check_bends(name, bends, set(narrowed(rows, guard)), readings, outputs, rounding, is_shortest, zero)
     return guard
 
 
@@ -115,6 +125,13 @@ def barely_concave(count):
     return [(at * 10**12 + at * at, at - 1000, at + 1000) for at in range(count)]
 
 
+def zeroed(rows, at, offset):
+    """Moves the curve so that 0 is `offset` above the middle of row `at`. Also returns the option."""
+    zero, lowest, highest = rows[at]
+    shift = (lowest + highest) // 2 + offset
+    return [(reading, low - shift, high - shift) for reading, low, high in rows], ("--zero", str(zero))
+
+
 random.seed(1)
 check("every reading of a 16-bit converter", curve(65536, 0, 10**6, 200), "nearest", 32)
 check("values near the bounds", curve(500, -TOP + 10**15, 17 * 10**17, 10**14), "up", 64, "--beam", "999")
@@ -128,3 +145,12 @@ extreme = curve(500, -TOP + 10**15, 17 * 10**17, 10**14)
 check("guards near the bounds", extreme, "up", 40, "--beam", "64", "--guard", "most", "--sizes")
 assert check("the largest guard", [(-TOP, -TOP, TOP), (TOP, -TOP, TOP)], "up", 2, "--guard", "most") == TOP
 assert check("a guard that can't fit", barely_concave(200_000), "down", 8, "--beam", "16", "--guard", "most") >= 990
+
+rows, zero = zeroed(curve(65536, 0, 10**6, 200), 9000, 150)
+assert check("a converter's zero", rows, "nearest", 32, "--beam", "32", "--guard", "most", "--sizes", *zero) <= 50
+rows, zero = zeroed(curve(500, -TOP + 10**15, 17 * 10**17, 10**14), 260, 0)
+check("a zero near the bounds", rows, "up", 64, "--beam", "999", *zero)
+rows, zero = zeroed(stairs(100_000), 50_000, 2)
+check("a zero among many bends", rows, "down", 100_000, *zero)
+rows, zero = zeroed([(at * 1000, at * 37 - 200, at * 37 + 200) for at in range(20_000)], 0, 160)
+check("a zero that's off a straight line", rows, "down", 2, *zero)
