@@ -45,12 +45,13 @@ be in any order. If a reading is repeated, all of its intervals have to hold.
 | `--beam N` | The most corners to try for each entry. More takes longer, and may find a shorter table. |
 | `--guard G` | Keep a guard of G, from 0 to 10^18. With `most`, keep the widest that fits. |
 | `--sizes` | List the widest guard that each size of table buys. |
+| `--zero R` | Give exactly 0 at R, the reading of the empty pan. It has to be one of your readings. |
 
 Between the entries (x0, y0) and (x1, y1), the instrument is taken to give
 `y0 + round((y1 - y0) * (x - x0) / (x1 - x0))`, with an exact product and one rounding. A margin is
 the distance from that output to the nearer end of the interval.
 
-A bend is explained in one of two ways:
+A bend is explained in one of two ways, or else by `--zero`:
 - "Any segment through" names three measurements that no straight segment can meet, so *every* table
   has an entry between the outer two.
 - "Without this entry" names a measurement that *this* table would miss if the entry were left out
@@ -94,6 +95,26 @@ Where no search is sampled, all of this is exact. Otherwise a guard may fall sho
 says what isn't certain: "A shorter table may keep a guard of G", "A wider guard may fit", "Other
 tables may do better" or "the widest found is W". A larger `--beam` may settle it.
 
+## Showing 0 for the empty pan
+With `--zero R`, the table gives exactly 0 at R, after the instrument's rounding, and its section
+ends with "Zero is held at reading R." R needn't be the lowest reading, or become an entry. Of the
+tables that give that 0, you get the shortest, and then the one with the most room to spare. Guards
+and sizes are chosen among those tables too. Your rows at R still count, so if 0 is near the edge of
+one, that limits the guard. The margins and the counts of rows are of your own rows alone.
+
+The zero can cost an entry or some guard. So these statements keep their usual words only if they're
+certain of every table, with the zero or without it:
+
+| Of every table | Only of those that hold the zero |
+|-|-|
+| No shorter table exists. | No shorter table holds the zero. |
+| None has fewer than N entries. | None that holds the zero has fewer than N entries. |
+| No shorter table keeps a guard of G. | No shorter table holds the zero and keeps a guard of G. |
+| No wider guard fits. | No table that fits holds the zero and keeps a wider guard. |
+
+A refusal begins "no table with zero at reading R". A bend that none of your measurements explains
+is put down to the zero, as in "zero is held at reading 10, but without this entry the table gives 5".
+
 ## How it searches
 From each corner it narrows a cone of slopes, one reading at a time, and notes the whole-number
 corners where a segment can end. It goes on from all of those, so the first chain to reach the last
@@ -114,6 +135,10 @@ machine's memory. `--guard` took one to three times as long as a plain run on th
 timed. `--sizes` takes a few more searches for each row, which came to about a minute for 10 rows on
 a million readings.
 
+`--zero` adds one row to each search, and up to two searches without it to choose the words above.
+That usually takes about as long as a plain run. A zero near the edge of its tolerance can take a few
+times as long, or more if it forces a bend in what would have been a quick straight line.
+
 ## What's proved, and what isn't
 Here a table always has whole-number entries at supplied readings, including the first and the last,
 and is looked up by the formula above. One with entries between your readings might be shorter.
@@ -127,7 +152,7 @@ Proved, for every input and every beam:
 - "No shorter table exists", "None has fewer than N", "no table fits" and "no table exists" are only
   said when they're true of your measurements and rounding. After "these tolerances need N" or "need
   N to M", no table has fewer than N entries. Two measurements that are found to conflict are in the
-  input, and do conflict.
+  input, unless one is the zero, and do conflict.
 - "No shorter table keeps a guard of G", "No wider guard fits" and "no table that fits keeps a guard
   of G: the widest is W" are only said when they're true. Unless `--sizes` ends with "Other tables
   may do better", each table that fits is matched by a row with no more entries and as wide a guard.
@@ -142,6 +167,11 @@ Proved, for every input and every beam:
   entry gives the output that's found, which misses it. That says nothing about other tables.
 - With a guard, those two are about your measurements with the guard taken off, which every table
   that keeps the guard meets.
+- With `--zero`, the statements in the left column above are true of every table. Those in the right
+  column, the refusals and `--sizes` are true of the tables that give 0 at R. The zero's reading is
+  the number that you gave, and it's only turned down as not a reading when it isn't one.
+- When a bend is put down to the zero, the table without that entry gives the output that's found at
+  R, which isn't 0.
 
 Checked on every run, with a proof that no table is shown without the check: its entries are in
 order, are at supplied readings and are within the size limit that you gave, and its output, under
@@ -149,6 +179,7 @@ the rounding that you gave, is inside every interval as it was supplied. When a 
 entries are enough, a table of that size has passed the same check, apart from the size limit. A table
 that's printed with a guard is also checked to keep it. Behind each row of `--sizes` is a table of
 that size that has passed both checks, and behind the widest guard in a refusal is one that fits.
+With `--zero`, every one of those tables is also checked to give exactly 0 at R.
 
 Only tested:
 - That the search always ends with a table when there is one, that a full search says "No shorter
@@ -161,6 +192,9 @@ Only tested:
 - That with a sampled search, `most` keeps at least the plain table's guard, every guard up to its
   own can be asked for, and the last row of `--sizes` agrees with it. Also that those rows rise, and
   are the same with any `--guard`.
+- That with `--zero` and no sampled search, the size, the room to spare, the guards and the sizes are
+  the model's, and a statement keeps its usual words whenever they're true. Also the line "Zero is
+  held", and that a bend is only put down to the zero when no measurement explains it.
 - The count of rows that are too narrow for the guard.
 - That a beam of 128 finds a straight table whenever one has a step to spare at every measurement.
 - Reading the CSV, including that no row is lost, reading the options, and passing a refusal's words
