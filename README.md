@@ -140,46 +140,48 @@ That usually takes about as long as a plain run. A zero near the edge of its tol
 times as long, or more if it forces a bend in what would have been a quick straight line.
 
 ## What's proved, and what isn't
-Here a table always has whole-number entries at supplied readings, including the first and the last,
-and is looked up by the formula above. One with entries between your readings might be shorter.
-The proofs start from the measurements and the options as they were parsed. They cover every run
-that ends normally, and don't rule out a panic or running out of memory. src/rules.stet and
-src/promises.stet define their terms.
+All that follows has these limits:
+- It's about the rows and the options *as the program read them*. Reading them is only tested, and
+  has a known bug: ditto marks (`"`) in other columns can make it skip rows with no warning, and the
+  table may then miss those rows. REVIEWS.md has an example.
+- A table has whole-number entries at supplied readings, including the first and the last, and is
+  looked up by the formula above. One with entries between your readings might be shorter.
+- The proofs cover every run that ends normally. They don't rule out a panic or running out of memory.
+
+src/rules.stet and src/promises.stet define the terms that the proofs use.
+
+Checked on every run, with a proof that the check can't be skipped:
+- A printed table has its entries in order, at your readings, and within your size limit.
+- With your rounding, its output is inside the interval of every row that was read.
+- It keeps the guard that's printed with it, and with `--zero R` it gives exactly 0 at R.
+- Each row of `--sizes`, and the widest guard that a refusal offers, comes from a table that passed
+  the same checks. So does the size that a refusal says is enough, apart from the size limit.
 
 Proved, for every input and every beam:
-- The lookup that the program models follows the formula above, and a table's output never falls
-  anywhere from its first entry to its last.
-- "No shorter table exists", "None has fewer than N", "no table fits" and "no table exists" are only
-  said when they're true of your measurements and rounding. After "these tolerances need N" or "need
-  N to M", no table has fewer than N entries. Two measurements that are found to conflict are in the
-  input, unless one is the zero, and do conflict.
-- "No shorter table keeps a guard of G", "No wider guard fits" and "no table that fits keeps a guard
-  of G: the widest is W" are only said when they're true. Unless `--sizes` ends with "Other tables
-  may do better", each table that fits is matched by a row with no more entries and as wide a guard.
-- With `--guard G`, the guard that's printed, or refused, is the G that you gave.
-- The output begins with the table that passed the check below: its title, a line for each entry in
-  order, and the statements about shorter tables and wider guards. With `--sizes`, it ends with the
-  rows that passed. Once the input has been read, the exit code is 0 just when the output was written.
-- The three measurements that are found for "any segment through" are in the input and lie on both
-  sides of the bend. Every table that meets them has an entry between the outer two, and the bound
-  that's worked out for them is true.
-- The measurement that's found for "without this entry" is in the input, and the table without that
-  entry gives the output that's found, which misses it. That says nothing about other tables.
-- With a guard, those two are about your measurements with the guard taken off, which every table
-  that keeps the guard meets.
-- With `--zero`, the statements in the left column above are true of every table. Those in the right
-  column, the refusals and `--sizes` are true of the tables that give 0 at R. The zero's reading is
-  the number that you gave, and it's only turned down as not a reading when it isn't one.
-- When a bend is put down to the zero, the table without that entry gives the output that's found at
-  R, which isn't 0.
+- The program works out a table's outputs by the formula above, and they never fall anywhere from the
+  first entry to the last.
+- The table and the rows of `--sizes` that are printed are the ones that were checked.
+- Once the input has been read, the exit code is 0 if the output was written, and only then.
+- The guard that's printed or refused for `--guard G` is your G, and the zero is held at your R. You're
+  only told that R "isn't one of the readings" when that's so.
+- What it says about size is true: "No shorter table exists", "None has fewer than N", "no table
+  fits" and "no table exists". After "need N" or "need N to M", no table has fewer than N entries.
+- What it says about guards is true: "No shorter table keeps a guard of G", "No wider guard fits" and
+  "no table that fits keeps a guard of G: the widest is W".
+- `--sizes` misses nothing, unless it ends with "Other tables may do better". For any table that
+  fits, it has a row with no more entries and at least as wide a guard.
+- With `--zero`, refusals, `--sizes` and statements that mention the zero are true of the tables that
+  give 0 at R. The other statements about shorter tables and wider guards are true of every table.
 
-Checked on every run, with a proof that no table is shown without the check: its entries are in
-order, are at supplied readings and are within the size limit that you gave, and its output, under
-the rounding that you gave, is inside every interval as it was supplied. When a refusal says how many
-entries are enough, a table of that size has passed the same check, apart from the size limit. A table
-that's printed with a guard is also checked to keep it. Behind each row of `--sizes` is a table of
-that size that has passed both checks, and behind the widest guard in a refusal is one that fits.
-With `--zero`, every one of those tables is also checked to give exactly 0 at R.
+The reasons for a bend or a conflict are proved to be true as they're found. Printing them is only
+tested.
+- "Any segment through": the three measurements are yours, and the bend is between the outer two.
+  Every table that meets all three has an entry there, and the "at least" or "at most" is true.
+- "Without this entry": the table, less that entry, does give that output, and so misses one of your
+  measurements or the zero. That says nothing about other tables.
+- With a guard, both are about your intervals narrowed by the guard. Every table that keeps the guard
+  meets those.
+- "No table exists": the two measurements are yours, or one is the zero, and no table meets both.
 
 Only tested:
 - That the search always ends with a table when there is one, that a full search says "No shorter
@@ -196,9 +198,10 @@ Only tested:
   the model's, and a statement keeps its usual words whenever they're true. Also the line "Zero is
   held", and that a bend is only put down to the zero when no measurement explains it.
 - The count of rows that are too narrow for the guard.
-- That a beam of 128 finds a straight table whenever one has a step to spare at every measurement.
-- Reading the CSV, including that no row is lost, reading the options, and passing a refusal's words
-  on to standard error.
+- That without `--zero`, a beam of 128 finds a straight table whenever one has a step to spare at
+  every measurement.
+- Reading the CSV (see the known bug above), reading the options, and passing a refusal's words on to
+  standard error.
 - The list of margins, that a bend is explained by the measurements that miss by the most, and the
   printing of margins, bends and the two measurements in a conflict. That includes the warning that a
   shorter table may not need a bend. The printed text is read back and compared with the model, and
