@@ -148,6 +148,55 @@ test "ditto marks don't hide a measurement" with scenarios {
   })
 }
 
+test "a quoted cell with a line break is refused at the line where it opens" with scenarios {
+  (line, sheet) = each(
+    (
+      3,
+      "unit,operator,date\n0,-2,2,mg,AB,2027-01-08\n1000,98,102,\",\",\"\n2000,218,222,\",\",\"\n3000,298,302,mg,CD,2027-01-09\n",
+    ),
+    (3, "note,by\n0,-2,2,a,b\n5,9,11,\"\n10,48,52,\",me\n20,98,102,x,y\n"),
+    (4, "note\r\n0,-2,2,empty\r\n\r\n10,48,52,\"draft shield\r\nopen\"\r\n20,98,102,x\r\n"),
+    (2, "note\n0,-2,2,\"\r10,48,52,\"\n20,98,102,x\n"),
+    (1, "\"long\nnote\"\n0,-2,2,x\n"),
+  )
+  with_tool(() => {
+    run = run_command("-n 8 -r nearest", input: "reading,lowest,highest,{sheet}")
+    expect run.exit_code == 2 and run.stdout == "" and run.stderr.ends_with("on line {line}\n")
+  })
+}
+
+test "a quoted cell within one line may hold commas and quotes" with scenarios {
+  sheet = [
+    "reading,lowest,highest,note",
+    `0,-2,2,"empty, dry, level, warm"`,
+    `1000,98,102,"the ""old"" weight"`,
+    `2000,198,202,""""`,
+    `3000,298,302,""`,
+  ].join("\r\n")
+  expected = """
+    Table: 2 entries (room for 8), rounded to the nearest, halves up
+      reading  output
+            0       0
+         3000     300
+    No shorter table exists.
+
+    Tightest margins
+      reading  lowest  output  highest  margin
+            0      -2       0        2       2
+         1000      98     100      102       2
+         2000     198     200      202       2
+         3000     298     300      302       2
+
+    Bends
+      None.
+
+    """
+  with_tool(() => {
+    expect run_command("-n 8 -r nearest", input: "{sheet}\r\n")
+      == CommandResult { stdout: expected }
+  })
+}
+
 test "--guard most spends spare entries on margin" with scenarios {
   expected = """
     Table: 3 entries (room for 5), rounded to the nearest, halves up
