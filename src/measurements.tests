@@ -5,6 +5,10 @@ fn complaint(rows: Str) -> Text {
   "accepted"
 }
 
+fn read(sheet: Str) -> List<Measurement>? {
+  parse(sheet) catch _ { return none }
+}
+
 test "columns are found by name, and others are ignored" {
   expect parse("highest,note,reading,lowest\r\n5,cold, -3 ,4\r\n\r\n9,,7,9\r\n") == [
     Measurement { reading: -3, lowest: 4, highest: 5 },
@@ -36,43 +40,89 @@ test "a bad row is refused with its line" {
 expect parse("") fails NoMeasurements {}
 expect parse("reading,lowest,highest\n") fails NoMeasurements {}
 
-// What someone may type in a column of notes.
-table Note     | cell: Str        | is_csv: Bool {
-  empty        | ""               | true
-  word         | "cold"           | true
-  with_comma   | `"a, b, c, d"`   | true
-  two_lines    | "\"a, b\nc, d\"" | true
-  ditto        | `"`              | false
-  spaced_ditto | ` "`             | false
-  unclosed     | `"old`           | false
-  inches       | `5"`             | false
+// What someone may type in a column of notes. A cell that `breaks` is quoted, and reaches a line
+// break before it closes.
+table Note     | cell: Str           | is_csv: Bool | breaks: Bool {
+  empty        | ""                  | true         | false
+  word         | "cold"              | true         | false
+  with_comma   | `"a, b, c, d"`      | true         | false
+  with_quote   | `"5"" pan"`         | true         | false
+  unquoted     | "a\u{2028}b"        | true         | false
+  two_lines    | "\"a, b\nc, d\""    | true         | true
+  cr_lf        | "\"a\r\nb\""        | true         | true
+  lone_cr      | "\"a\rb\""          | true         | true
+  separator    | "\"a\"\"\u{2028}\"" | true         | true
+  ditto        | `"`                 | false        | false
+  spaced_ditto | ` "`                | false        | false
+  unclosed     | `"old`              | false        | false
+  inches       | `5"`                | false        | false
 }
 
 type Column = Int where 0 <= it <= 3
+type NoteCount = Int where 1 <= it <= 4
 
-fn sheet_line(take cells: List<Text>, column: Column, note: Note) -> Text {
-  cells.insert(column, note.cell)
-  cells.join(",") + "\n"
+// A line of a sheet, which may lack its last note.
+data Noted { notes: [Note; 4], is_short: Bool }
+
+fn sheet_line(cells: [Text], column: Column, notes: [Note]) -> Text {
+  (cells[..column] + notes.map(note => "{note.cell}") + cells[column..]).join(",") + "\n"
 }
 
-test "whatever the notes say, every measurement is read or the input is refused" (
+test "whatever the notes say, each line is one measurement or the input is refused" (
   steps: Steps,
-  notes: [Note; 11],
+  lines: [Noted; 11],
   column: Column,
+  note_count: NoteCount,
 ) {
   given = walk(steps)
-  var sheet = sheet_line(["reading", "lowest", "highest"], column, notes[0])
-  for at, one in given {
-    cells = [one.reading, one.lowest, one.highest].map(value => "{value}")
-    sheet.add(sheet_line(cells, column, notes[at + 1]))
+  var rows: List<List<Text>> = [["reading", "lowest", "highest"]]
+  for one in given {
+    rows.push([one.reading, one.lowest, one.highest].map(value => "{value}"))
   }
 
-  found = parse(sheet) catch _ {
-    expect notes[..=given.size].any(note => not note.is_csv)
+  // Each line is also tried among plain ones, and with the line that follows it.
+  for first in 0..rows.size {
+    for end in [first + 1, first + 2, rows.size] {
+      var sheet = "", is_plain = true
+      for at, cells in rows {
+        noted = if first <= at < end {
+          lines[at]
+        } else {
+          Noted { notes: [:word; 4], is_short: false }
+        }
+
+        notes = noted.notes[..if noted.is_short { note_count - 1 } else { note_count }]
+        is_plain =
+          is_plain and not noted.is_short and notes.all(one => one.is_csv and not one.breaks)
+        sheet.add(sheet_line(cells, column, notes))
+      }
+
+      if read(sheet) is some(found) {
+        expect found == given and sheet.count("\n") == found.size + 1
+      } else {
+        expect not is_plain
+      }
+    }
+  }
+}
+
+test "a line break in quotes is refused at its own line, in any row and column" (
+  note: Note,
+  row: Column,
+  column: Column,
+) {
+  var sheet = ""
+  for at in 0..=3 {
+    cells: List<Text> = if at == 0 { ["reading", "lowest", "highest"] } else { ["{at}", "0", "9"] }
+    sheet.add(sheet_line(cells, column, [if at == row { note } else { :word }]))
+  }
+
+  _ = parse(sheet) catch e {
+    expect (note.breaks or not note.is_csv) and "{e}".contains("on line {row + 1}")
     return
   }
 
-  expect found == given
+  expect note.is_csv and not note.breaks
 }
 
 table Space | text: Str {
