@@ -1,10 +1,7 @@
 # Notes
 
 ## Open questions
-- The zero can cost an entry or some guard, and then "No shorter table exists" or "No wider guard
-  fits" would be false. Rules 5 and 8 are kept, so those statements are then worded as being about
-  tables that hold the zero (see below). Would you rather have the usual words with `--zero`, and
-  read them as being about those tables alone?
+None.
 
 ## Rules that must always hold
 1. At every reading that I supplied, the output is inside my interval, after the instrument's
@@ -24,6 +21,8 @@
    wider guard is possible only when that's true.
 9. A table that's printed with `--zero` gives exactly 0 at that reading, after the instrument's
    rounding. So does the table behind every guard or size that I'm offered with it.
+10. Every line below the header is read as one measurement, unless its cells are all empty or the
+    input is refused.
 
 ## Other rules
 - I must name the rounding, and there's no default. The instrument is taken to round the *rise* from
@@ -60,6 +59,4 @@
 - One distinct reading gives a table of one entry. Input with no measurements is refused.
 - Other CSV columns, blank lines and spaces around a cell are ignored. A second `reading`, `lowest`
   or `highest` column is refused.
-- A quoted cell that runs over several lines is refused if it has as many commas as a row, since two
-  stray quotes, such as ditto marks, may have hidden a measurement in it.
 - The default beam is 2^25 divided by the number of distinct readings, kept from 64 to 65,536.

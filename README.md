@@ -37,6 +37,10 @@ The input is a file or standard input, in CSV with the columns `reading`, `lowes
 Each is a whole number from -10^18 to 10^18, so give outputs in the display's smallest step. Rows may
 be in any order. If a reading is repeated, all of its intervals have to hold.
 
+A row is one line. A quoted cell that holds a line break is refused, with the line where it opens,
+since stray quotes such as ditto marks could hide measurements in it. That goes for the header, for
+a real note of two lines, and for any kind of break: LF, CR, VT, FF, U+0085, U+2028 or U+2029.
+
 | Option | Meaning |
 |-|-|
 | `-n`, `--max-entries N` | How many entries the instrument has room for. Required. |
@@ -141,9 +145,7 @@ times as long, or more if it forces a bend in what would have been a quick strai
 
 ## What's proved, and what isn't
 All that follows has these limits:
-- It's about the rows and the options *as the program read them*. Reading them is only tested, and
-  has a known bug: ditto marks (`"`) in other columns can make it skip rows with no warning, and the
-  table may then miss those rows. REVIEWS.md has an example.
+- It's about the rows and the options *as the program read them*. Reading them is only tested.
 - A table has whole-number entries at supplied readings, including the first and the last, and is
   looked up by the formula above. One with entries between your readings might be shorter.
 - The proofs cover every run that ends normally. They don't rule out a panic or running out of memory.
@@ -200,8 +202,8 @@ Only tested:
 - The count of rows that are too narrow for the guard.
 - That without `--zero`, a beam of 128 finds a straight table whenever one has a step to spare at
   every measurement.
-- Reading the CSV (see the known bug above), reading the options, and passing a refusal's words on to
-  standard error.
+- Reading the CSV, with one measurement for each line, reading the options, and passing a refusal's
+  words on to standard error.
 - The list of margins, that a bend is explained by the measurements that miss by the most, and the
   printing of margins, bends and the two measurements in a conflict. That includes the warning that a
   shorter table may not need a bend. The printed text is read back and compared with the model, and

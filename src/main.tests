@@ -143,8 +143,10 @@ test "bad input and bad options exit with 2" with scenarios {
 test "ditto marks don't hide a measurement" with scenarios {
   sheet = "reading,lowest,highest,note\n0,0,0,cold\n1,50,50,\"\n2,60,60,\"\n3,150,150,warm\n"
   with_tool(() => {
-    expect run_command("-n 2 -r down", input: sheet)
-      == refusal(2, "a quoted cell runs over several lines and may hide a row, on line 3")
+    expect run_command("-n 2 -r down", input: sheet) == refusal(
+      2,
+      "a row has to be one line, but a quoted cell has a line break or isn't closed, on line 3",
+    )
   })
 }
 

@@ -20,11 +20,11 @@ RepeatedColumn is Shown {
   fn text(self) -> LogLine { "two columns are called {@name}" }
 }
 
-pub data HiddenRow { line: Size }
+pub data BrokenCell { line: Size }
 
-HiddenRow is Shown {
+BrokenCell is Shown {
   fn text(self) -> LogLine {
-    "a quoted cell runs over several lines and may hide a row, on line {@line}"
+    "a row has to be one line, but a quoted cell has a line break or isn't closed, on line {@line}"
   }
 }
 
@@ -67,13 +67,23 @@ fn refuse_repeated_columns(text: Str) {
   }
 }
 
-// Two stray quotes in a column, such as ditto marks, join their rows into one that's valid CSV. The
-// cell between them then has a line break, and the commas of a whole row.
-fn refuse_hidden_rows(text: Str) {
-  var rows = csv.reader(text, ',')
-  while rows.next() {
-    if rows.row.any(cell => cell.has('\n') and cell.count(",") >= rows.row.size - 1) {
-      fail HiddenRow { line: rows.line }
+// These are Unicode's line breaks.
+fn has_line_break(text: Str) -> Bool {
+  text.chars.any(char => char is '\n'..='\r' | '\u{85}' | '\u{2028}' | '\u{2029}')
+}
+
+// Stray quotes, such as ditto marks, can join lines into one row that's valid CSV, and so hide the
+// measurements between them. So each line has to be a row by itself.
+fn refuse_broken_cells(text: Str) {
+  var rows = csv.line_reader_with(csv.Options { max_row_bytes: text.size })
+  for at, line in text.lines() {
+    if not line.has('"') { continue }
+
+    // This is refused later, for a better reason.
+    if rows.add_line(line) is :invalid(_) { return }
+    if rows.is_mid_row() { fail BrokenCell { line: at + 1 } }
+    for quotes_before, part in line.split('"').list() {
+      if quotes_before % 2 == 1 and has_line_break(part) { fail BrokenCell { line: at + 1 } }
     }
   }
 }
@@ -82,6 +92,7 @@ pub fn parse(text: Str) -> List<Measurement> {
   claim if succeeds { result.size > 0 }
 
   tidy = tidied(text)
+  refuse_broken_cells(tidy)
   refuse_repeated_columns(tidy)
   options = csv.Options {
     header_rules: csv.HeaderRules { duplicate_names: :first },
@@ -90,7 +101,6 @@ pub fn parse(text: Str) -> List<Measurement> {
 
   measurements =
     csv.decode_with<Measurement>(tidy, options, records: csv.RecordOptions { trim_cells: true })
-  refuse_hidden_rows(tidy)
   if measurements.is_empty() { fail NoMeasurements {} }
   measurements
 }
