@@ -228,6 +228,67 @@ test "--guard most spends spare entries on margin" with scenarios {
   })
 }
 
+test "repeats that only just overlap don't leave the other rows on their edges" with scenarios {
+  input = header + "0,-10,10\n1000,90,110\n1000,110,130\n2000,210,230\n3000,320,340\n"
+  (option, verdict, heading) = each(
+    ("", "No shorter table exists.", "Bends"),
+    (
+      " --guard most",
+      "No shorter table keeps a guard of 0.\nNo wider guard fits.",
+      "Bends (intervals narrowed by the guard)",
+    ),
+  )
+  expected = """
+    Table: 2 entries (room for 8), rounded to the nearest, halves up
+      reading  output
+            0       0
+         3000     330
+    {verdict}
+
+    Tightest margins
+      reading  lowest  output  highest  margin
+         1000      90     110      110       0
+         1000     110     110      130       0
+            0     -10       0       10      10
+         2000     210     220      230      10
+         3000     320     330      340      10
+
+    {heading}
+      None.
+
+    """
+  with_tool(() => {
+    expect run_command("-n 8 -r nearest{option}", input: input)
+      == CommandResult { stdout: expected }
+  })
+}
+
+test "repeats are met in the middle of what they share, and keep their own margins" with scenarios {
+  input = header + "2000,198,214\n0,-8,8\n1000,92,108\n2000,185,202\n3000,292,308\n"
+  expected = """
+    Table: 2 entries (room for 4), rounded down
+      reading  output
+            0       0
+         3000     300
+    No shorter table exists.
+
+    Tightest margins
+      reading  lowest  output  highest  margin
+         2000     198     200      214       2
+         2000     185     200      202       2
+            0      -8       0        8       8
+         1000      92     100      108       8
+         3000     292     300      308       8
+
+    Bends
+      None.
+
+    """
+  with_tool(() => {
+    expect run_command("-n 4 -r down", input: input) == CommandResult { stdout: expected }
+  })
+}
+
 test "a guard holds for each repeat of a reading" with scenarios {
   expected = """
     Table: 2 entries (room for 4), rounded up
