@@ -2,7 +2,8 @@ import ./bends
 import ./calibrate { calibrate }
 import ./instrument { Rounding }
 import ./model
-import ./samples { Steps, measured, wide_walk }
+import ./samples { Steps, around_zero, measured, walk, wide_walk }
+import ./zero { with_zero }
 
 type NarrowBeam = Int where 4 <= it <= 8
 type Spare = Int where 0 <= it <= 3
@@ -28,6 +29,45 @@ test "a sampled search keeps the plain table's guard, and any up to the widest t
     expect model.keeps_guard(given, entries, rounding, guard)
     expect bends.explain(kept.lookup, given.map(one => one.narrowed(guard))).size
       == max(entries.size - 2, 0)
+  }
+}
+
+type Overhang = Int where 0 <= it <= 300
+
+// How far one repeat reaches below a row's interval, and another above it.
+data Split { below: Overhang, above: Overhang }
+
+test "repeats give the table of the one row that they share, as does most if it's no wider" (
+  steps: Steps,
+  splits: [Split?; 10],
+  rounding: Rounding,
+  choice: u8?,
+  is_thinned: Bool,
+) {
+  rows = if is_thinned {
+    wide_walk(steps)
+  } else {
+    walk(steps).map(one => measured(one.reading, 3 * one.lowest - 4, 3 * one.highest + 4))
+  }
+
+  (once, empty) = around_zero(rows, choice else 0)
+  zero = choice.map(_ => empty)
+  var repeated = List<Measurement>()
+  for at, one in once {
+    split = splits[at] else Split { below: 0, above: 0 }
+    repeated.insert(0, measured(one.reading, one.lowest - split.below, one.highest))
+    repeated.push(measured(one.reading, one.lowest, one.highest + split.above))
+  }
+
+  beam = if is_thinned { 8 } else { 1000 }
+  expected = calibrate(with_zero(once, zero), rounding, 99, beam, zero) catch _ { return }
+  demands = with_zero(repeated, zero)
+  plain = calibrate(demands, rounding, 99, beam, zero)
+  expect plain == expected
+
+  most = keep(:most, plain, demands, 99, beam)
+  if model.keeps_guard(repeated, plain.lookup.entries, rounding, most.guard) {
+    expect most.lookup == expected.lookup
   }
 }
 

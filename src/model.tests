@@ -81,6 +81,15 @@ pub fn fewest_entries(given: [Measurement], rounding: Rounding, zero: Int? = non
     .min()
 }
 
+// One row for each reading, with just the outputs that all of its rows allow.
+pub fn without_repeats(given: [Measurement]) -> List<Measurement> {
+  corners(given).chunks_by(corner => corner.reading).map(run => Measurement {
+    reading: run[0].reading,
+    lowest: run[0].output,
+    highest: run[run.size - 1].output,
+  })
+}
+
 fn half_width(one: Measurement) -> Int { (one.highest - one.lowest).floor_div(2) }
 
 fn keeps_guard_at(one: Measurement, output: Int, guard: Int) -> Bool {

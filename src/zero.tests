@@ -20,7 +20,7 @@ test "gives the shortest table that holds the zero, with the most room at the ot
   expect model.is_good_table(given, entries, rounding)
   expect model.output_at(entries, rounding, zero) == 0
 
-  others = given.filter(one => one.reading != zero)
+  others = model.without_repeats(given).filter(one => one.reading != zero)
   loosened = others + [measured(zero, 0, 0)]
   room = model.fewest_by_guard(loosened, rounding).find_last_where(count => count == fewest)
     else panic("a guard of 0 is kept")
