@@ -46,6 +46,9 @@ None.
 - `--guard most` takes at most a few times as long as a plain run.
 - In seeking room to spare, an interval that's too narrow for the margin being tried is held to its
   middle, so one exact measurement doesn't leave the others on their edges.
+- In seeking room to spare, the repeats of a reading count as the one interval that they share. A
+  plain run gives the table that it would with that one row, and so does `most` if no wider guard
+  fits than that table keeps. Guards, margins and counts go by each row as supplied.
 - Equal margins are listed by rising reading, and each repeat of a reading has its own row.
 - A bend is explained by the three measurements, between its neighboring entries, that are furthest
   from any straight segment. If there are no such three, as when rounding or whole-number corners

@@ -26,7 +26,7 @@ pub fn is_acceptable(lookup: Table, measurements: [Measurement]) -> Bool {
   })
 }
 
-// If there's a `zero`, its row has to be among the measurements already.
+// If there's a `zero`, its row has to be the last of the measurements already.
 pub fn calibrate(
   measurements: [Measurement],
   rounding: Rounding,

@@ -5,6 +5,26 @@ import ./instrument { Entry, Rounding, Value }
 import ./margins { largest_half_width }
 import ./measurements { Measurement }
 import ./search { Beam }
+import ./zero { with_zero }
+
+// Returns one row for each reading, with the interval that its repeats share. Narrowing them one by
+// one would part two that only just overlap, and so deny every other row its room.
+fn merge_repeats(measurements: [Measurement]) -> List<Measurement> {
+  var merged = List<Measurement>()
+  for one in measurements.sorted_by(one => one.reading) {
+    if edit merged.last() is some(last) and last.reading == one.reading {
+      last = Measurement {
+        ..one,
+        lowest: max(last.lowest, one.lowest),
+        highest: min(last.highest, one.highest),
+      }
+    } else {
+      merged.push(one)
+    }
+  }
+
+  merged
+}
 
 fn chain_with_margin(
   measurements: [Measurement],
@@ -26,7 +46,8 @@ fn chain_with_margin(
   search.find_chain_within(tightened, rounding, beam, max_entries, is_strict: true)?.entries
 }
 
-// Bisects for the largest margin. Each step is a whole search, so it stops within 1% of that.
+// Bisects for the largest margin. Each step is a whole search, so it stops within 1% of that. If
+// there's a `zero`, its row has to be the last.
 pub fn center(
   take entries: List<Entry>,
   measurements: [Measurement],
@@ -34,10 +55,12 @@ pub fn center(
   beam: Beam,
   zero: Value? = none,
 ) -> List<Entry> {
-  var best = entries, achieved = 0, ceiling = largest_half_width(measurements)
+  supplied = if zero is none { measurements } else { measurements[..measurements.size - 1] }
+  rows = with_zero(merge_repeats(supplied), zero)
+  var best = entries, achieved = 0, ceiling = largest_half_width(rows)
   while ceiling - achieved > achieved / 100 {
     margin = achieved + (ceiling - achieved).ceil_div(2)
-    if chain_with_margin(measurements, margin, best.size, rounding, beam, zero) is some(chain) {
+    if chain_with_margin(rows, margin, best.size, rounding, beam, zero) is some(chain) {
       best = chain
       achieved = margin
     } else {
