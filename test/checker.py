@@ -65,7 +65,8 @@ def check(name, rows, rounding, max_entries, *options, seconds=120):
     if sizes:
         choices = [tuple(map(int, line.split())) for line in sizes[0][2:] if line.startswith(" ")]
         assert all(list(column) == sorted(set(column)) for column in zip(*choices)), name
-        assert choices[-1] == (size, guard), name
+        if "--guard" in options:
+            assert choices[-1] == (size, guard), name
 
     readings, outputs = zip(*(map(int, line.split()) for line in table[2 : 2 + size]))
     measured = {row[0] for row in rows}
