@@ -11,6 +11,7 @@ None.
 4. My tolerances are never widened. If no table is found, I'm told so and get none.
 5. I'm only told that no shorter table exists when that's true. The same goes for every other
    statement of how many entries my tolerances need, and for being told that no table exists.
+   Whatever I'm told is impossible really is, however short the search was cut.
 6. The measurements that are said to force a bend really do. The three around "any segment through"
    force every table to bend between the outer two. The one before "without this entry" forces the
    bend given the entries on either side of it. Unless no shorter table exists, I'm also told that
@@ -31,7 +32,8 @@ None.
 - Nothing is assumed outside the table. It has an entry at the first and at the last supplied
   reading, and both count toward the size limit.
 - A short table is enough, if I'm told that a shorter one may exist. So a large search is sampled,
-  and can refuse a size limit that some table meets. The beam has no cap.
+  and can refuse a size limit that some table meets. The beam has no cap. A search that's cut short
+  to save time counts as sampled.
 - Without `--guard`, the table is the shortest that was found, even if the instrument has room for
   more entries.
 - Where no search is sampled, every answer about guards is exact and certain. Otherwise, with the
@@ -43,7 +45,7 @@ None.
 - After a sampled search, a table may happen to keep more than the guard that's offered with it.
 - Whatever a plain run refuses is refused in the same words with `--guard` or `--sizes`, even if a
   sampled search with a guard might have been luckier.
-- `--guard most` takes at most a few times as long as a plain run.
+- `--guard most` takes at most a few times as long as a plain run, or a few seconds if that's more.
 - In seeking room to spare, an interval that's too narrow for the margin being tried is held to its
   middle, so one exact measurement doesn't leave the others on their edges.
 - In seeking room to spare, the repeats of a reading count as the one interval that they share. A

@@ -128,6 +128,10 @@ it can still rule that out. Last, it repeats the search with *narrower* toleranc
 of that size with more room to spare. Those searches may be sampled too, so even after "No shorter
 table exists", another table of that size may have wider margins.
 
+On a nearly straight sensor, a cone can stay open to the last reading and end nowhere, and following
+them all would take minutes. So once such cones have had their share of the time, which is up to a
+few seconds and more with a wide beam, they're cut short. That counts as sampling.
+
 For a guard it starts from that table, and bisects with more searches of narrowed tolerances. Where
 those are sampled, it stops within 1% of a guard that it failed to keep.
 

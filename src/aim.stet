@@ -1,5 +1,5 @@
 // Chooses which of a band's outputs to start a segment from, when there are too many to try them
-// all. `ahead` is always the bands after the one at `reading`.
+// all. `ahead` is always the bands that come next after the one at `reading`.
 import ./cone { Cone }
 import ./instrument { Entry, Rounding, Value }
 import ./measurements { Measurement }

@@ -85,14 +85,24 @@ fn worst_miss(ordered: [Measurement], from: Entry, to: Entry, rounding: Rounding
 }
 
 // Leaves out the corners that nothing forces. A thinned search of narrowed tolerances can have
-// some.
+// some, and so can one that was cut short.
 pub fn drop_needless(entries: [Entry], ordered: [Measurement], rounding: Rounding) -> List<Entry> {
   claim result.size <= entries.size
 
   var kept = List<Entry>()
   for next in entries {
-    while kept.size >= 2 and worst_miss(ordered, kept[kept.size - 2], next, rounding) is none {
-      _ = kept.pop()
+    // Each try passes through all the bands up to `next`, so a long run is dropped in strides.
+    var stride = 1
+    while kept.size >= 2 {
+      from = max(kept.size - 1 - stride, 0)
+      if worst_miss(ordered, kept[from], next, rounding) is none {
+        kept.truncate(from + 1)
+        stride *= 2
+      } else if stride > 1 {
+        stride = 1
+      } else {
+        break
+      }
     }
 
     kept.push(next)

@@ -49,3 +49,19 @@ test "a bend is only put down to the zero if no measurement explains it" {
   expect explain(lookup, ends + [measured(1, -5, 5)], 1)[0].cause
     is :zero(Outcome { output: 5, .. })
 }
+
+test "a long run of corners that the last entry makes needless is dropped, and no other" {
+  // These arch, and may only be passed from above. From the knee on, that's by up to 10,000.
+  knee = each(1..=30)
+  var entries = List.filled_by(40, at => Entry { reading: at, output: 1000 * at - at * at })
+  entries.push(Entry { reading: 40, output: 45_000 })
+  given = entries.map(
+    entry => measured(
+      entry.reading,
+      entry.output,
+      entry.output + if entry.reading > knee { 10_000 } else { 0 },
+    )
+  )
+
+  expect drop_needless(entries, given, :down) == entries[..=knee] + [entries[40]]
+}

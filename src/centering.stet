@@ -2,9 +2,9 @@
 // no longer and has more room to spare, by searching again with the tolerances made narrower.
 import ./bands
 import ./instrument { Entry, Rounding, Value }
-import ./margins { largest_half_width }
+import ./margins { halfway_in_bits, largest_half_width }
 import ./measurements { Measurement }
-import ./search { Beam }
+import ./search { Beam, Finding }
 import ./zero { with_zero }
 
 // Returns one row for each reading, with the interval that its repeats share. Narrowing them one by
@@ -33,17 +33,17 @@ fn chain_with_margin(
   rounding: Rounding,
   beam: Beam,
   zero: Value?,
-) -> List<Entry>? {
+) -> Finding {
   // Every table has the same margins at the zero, so a small one there mustn't hold back the rest.
   tightened = bands.tighten(measurements.map(one => if one.reading == zero {
     one
   } else {
     one.narrowed(margin)
   })) catch bands.Conflict(_) {
-    return none
+    return Finding { entries: none, lower_bound: Int.max_value(), is_sampled: false }
   }
 
-  search.find_chain_within(tightened, rounding, beam, max_entries, is_strict: true)?.entries
+  search.find_chain_within(tightened, rounding, beam, max_entries)
 }
 
 // Bisects for the largest margin. Each step is a whole search, so it stops within 1% of that. If
@@ -57,10 +57,19 @@ pub fn center(
 ) -> List<Entry> {
   supplied = if zero is none { measurements } else { measurements[..measurements.size - 1] }
   rows = with_zero(merge_repeats(supplied), zero)
-  var best = entries, achieved = 0, ceiling = largest_half_width(rows)
+  largest = largest_half_width(rows)
+  var best = entries, achieved = 0, ceiling = largest, is_sampled = false
   while ceiling - achieved > achieved / 100 {
-    margin = achieved + (ceiling - achieved).ceil_div(2)
-    if chain_with_margin(rows, margin, best.size, rounding, beam, zero) is some(chain) {
+    // A sampled search may be lucky at any margin, so the first ten halvings are all tried.
+    margin = if is_sampled and ceiling < largest / 1000 and achieved < ceiling / 4 {
+      halfway_in_bits(achieved, ceiling)
+    } else {
+      achieved + (ceiling - achieved).ceil_div(2)
+    }
+
+    found = chain_with_margin(rows, margin, best.size, rounding, beam, zero)
+    is_sampled = is_sampled or found.is_sampled
+    if found.entries is some(chain) {
       best = chain
       achieved = margin
     } else {

@@ -5,6 +5,7 @@ part search_proof
 import ./aim
 import ./bands { readings_rise }
 import ./cone { Cone }
+import ./effort { Effort, is_idle }
 import ./instrument { Entry, Rounding, Table, Value, interpolate, is_segment }
 import ./measurements { Measurement }
 import ./rules { is_good, line_meets, needs_entries }
@@ -13,13 +14,19 @@ import ./spans { Pile, Span, SpanSet, spaced_rank }
 // The most corners that a round opens a cone at. That's at least both ends of two bands.
 pub type Beam = Int where it >= 4
 
-pub data Chain { entries: List<Entry>, lower_bound: Int, is_sampled: Bool }
+pub data Chain { entries: List<Entry>, lower_bound: Int }
+
+// What a search with a size limit found, if anything. No chain is shorter than `lower_bound`.
+pub data Finding { entries: List<Entry>?, lower_bound: Int, is_sampled: Bool }
 
 // A whole-number output in the band with this index.
 data Corner { band: Size, entry: Entry }
 
 // The outputs in one band that a round was the first to reach.
 data Arrivals { band: Size, outputs: SpanSet }
+
+// What it takes to work out a round's starts again.
+data Round { frontier: List<Arrivals>, look_ahead: Size }
 
 type Search {
   bands: [Measurement],
@@ -28,6 +35,7 @@ type Search {
   reached_earlier: List<SpanSet>,
   reached_now: List<Pile>,
   touched_bands: List<Size> = [],
+  effort: Effort,
 }
   claim @reached_earlier.size == @bands.size and @reached_now.size == @bands.size
   claim every band, pile in @reached_now { pile.is_empty() or @touched_bands.has(band) }
@@ -40,35 +48,35 @@ pub fn default_beam(band_count: Int) -> Beam {
   ((1 << 25) / band_count).clamp(64, 1 << 16)
 }
 
-// Returns a short chain, which is the shortest if no round has more corners than the beam. `bands`
+// Returns a short chain, which is the shortest unless a round is thinned or cut short. `bands`
 // has to come from `bands.tighten`, so that each round gets at least one band further.
 pub fn find_chain(bands: [Measurement], rounding: Rounding, beam: Beam) -> Chain {
   require bands.size > 0
   proved require readings_rise(bands)
   claim needs_entries(bands, rounding, result.lower_bound)
 
-  find_chain_within(bands, rounding, beam, bands.size) else panic("an entry in each band is enough")
+  found = find_chain_within(bands, rounding, beam, bands.size)
+  entries = found.entries else panic("an entry in each band is enough")
+  Chain { entries, lower_bound: found.lower_bound }
 }
 
-// Does the same, but gives up once it's certain that no chain fits in `max_entries`. A sampled
-// search may still return one that's longer, unless `is_strict` has it give up then too.
+// Does the same, but gives up once its chain wouldn't fit in `max_entries`.
 pub fn find_chain_within(
   bands: [Measurement],
   rounding: Rounding,
   beam: Beam,
   max_entries: Int,
-  is_strict: Bool = false,
-) -> Chain? {
+) -> Finding {
   require bands.size > 0
   proved require readings_rise(bands)
-  claim if result is some(chain) { needs_entries(bands, rounding, chain.lower_bound) }
-  claim if result is none and not is_strict { needs_entries(bands, rounding, max_entries + 1) }
+  claim needs_entries(bands, rounding, result.lower_bound)
 
   var search = Search(bands, rounding, beam)
   proof first_entries_are_reached(search)
 
-  // Up to the first round that's thinned, every chain is tried, and none has reached the end.
-  var rounds = List<List<Arrivals>>(), lower_bound = 1, is_exhaustive = true
+  // Up to the first round that's thinned or cut short, every chain is tried, and none has reached
+  // the end.
+  var rounds = List<Round>(), lower_bound = 1, is_exhaustive = true
   while search.reached_now[bands.size - 1].is_empty() {
     invariant search.bands == bands and search.rounding == rounding
     invariant lower_bound >= 1 and needs_entries(bands, rounding, lower_bound)
@@ -79,30 +87,31 @@ pub fn find_chain_within(
     if is_exhaustive {
       proof no_table_has_ended(search, lower_bound)
       lower_bound += 1
-      if lower_bound > max_entries { return none }
     }
 
     // Another round would make a chain of `rounds.size + 2` entries.
-    if is_strict and rounds.size + 2 > max_entries { return none }
+    if rounds.size + 2 > max_entries {
+      return Finding { entries: none, lower_bound, is_sampled: not is_exhaustive }
+    }
 
     spec before = search
     frontier = search.end_round()
     if frontier.is_empty() { panic("a tightened band always leads on to the next") }
-    is_exhaustive = is_exhaustive and search.fits_beam(frontier)
-    search.go_on_from(frontier)
+    round = Round { frontier, look_ahead: search.effort.look_ahead() }
+    is_exhaustive = search.go_on_from(round, is_exhaustive)
     if is_exhaustive {
       proof next_entries_are_reached(before, search, lower_bound - 2)
     }
 
-    rounds.push(frontier)
+    rounds.push(round)
   }
 
   end = search.reached_now[bands.size - 1].take_set().spans[0].low
-  Chain { entries: search.trace_back(rounds, end), lower_bound, is_sampled: not is_exhaustive }
+  Finding { entries: search.trace_back(rounds, end), lower_bound, is_sampled: not is_exhaustive }
 }
 
 // Returns true if it's certain that no chain fits in `max_entries`. It stops at the first round
-// that would have to be thinned, since nothing after that is certain.
+// that has to be thinned or cut short, since nothing after that is certain.
 pub fn rules_out(bands: [Measurement], rounding: Rounding, beam: Beam, max_entries: Int) -> Bool {
   require bands.size > 0
   proved require readings_rise(bands)
@@ -124,7 +133,7 @@ pub fn rules_out(bands: [Measurement], rounding: Rounding, beam: Beam, max_entri
     spec before = search
     frontier = search.end_round()
     if not search.fits_beam(frontier) { return false }
-    search.go_on_from(frontier)
+    if not search.go_on_from(Round { frontier, look_ahead: bands.size }, true) { return false }
     proof next_entries_are_reached(before, search, lower_bound - 1)
     lower_bound += 1
   }
@@ -136,7 +145,15 @@ pub fn rules_out(bands: [Measurement], rounding: Rounding, beam: Beam, max_entri
 fn Search.new(bands: [Measurement], rounding: Rounding, beam: Beam) -> Search {
   reached_earlier = List.filled(bands.size, SpanSet())
   reached_now = List.filled(bands.size, Pile())
-  var search = Search { bands, rounding, beam, reached_earlier, reached_now }
+  var search = Search {
+    bands,
+    rounding,
+    beam,
+    reached_earlier,
+    reached_now,
+    effort: Effort(beam, bands.size),
+  }
+
   search.reach(0, Span { low: bands[0].lowest, high: bands[0].highest })
   search
 }
@@ -186,27 +203,34 @@ fn Search.fits_beam(self, frontier: [Arrivals]) -> Bool {
   frontier.sum(arrivals => i128(arrivals.outputs.size())) <= @beam
 }
 
-fn Search.go_on_from(edit self, frontier: [Arrivals]) {
+// Returns true if the search is still exhaustive, which takes every segment from every corner.
+fn Search.go_on_from(edit self, round: Round, was_exhaustive: Bool) -> Bool {
   proved require readings_rise(@bands)
   claim @extends(old self)
-  claim if (old self).fits_beam(frontier) {
-    every band in 0..@bands.size, output: Value {
-      if has_arrived(frontier, band, output) { @has_left(@entry_at(band, output)) }
+  claim if result {
+    was_exhaustive and every band in 0..@bands.size, output: Value {
+      if has_arrived(round.frontier, band, output) { @has_left(@entry_at(band, output)) }
     }
   }
 
-  starts = @starts(frontier)
+  starts = @starts(round.frontier, round.look_ahead)
+  var is_exhaustive = was_exhaustive and @fits_beam(round.frontier)
   for at, start in starts {
-    invariant every done in starts[..at] { @has_left(done.entry) }
+    invariant if is_exhaustive { was_exhaustive and (old self).fits_beam(round.frontier) }
+    invariant if is_exhaustive {
+      every done in starts[..at] { @has_left(done.entry) }
+    }
 
-    @open_cone(start)
+    if not @open_cone(start, @effort.may_idle(is_exhaustive)) { is_exhaustive = false }
   }
+
+  is_exhaustive
 }
 
 // Returns the corners to go on from. If there are too many, it spreads the beam over the bands and
 // over each one's outputs. It keeps the furthest band, so that the search advances, and each band's
 // extremes, since a segment that starts on the edge of what was reached tends to go furthest.
-fn Search.starts(self, frontier: [Arrivals]) -> List<Corner> {
+fn Search.starts(self, frontier: [Arrivals], look_ahead: Size) -> List<Corner> {
   claim every corner in result { @is_placed(corner) }
   claim if @fits_beam(frontier) {
     every band in 0..@bands.size, output: Value {
@@ -235,7 +259,7 @@ fn Search.starts(self, frontier: [Arrivals]) -> List<Corner> {
 
     arrivals = frontier[spaced_rank(step, band_count, frontier.size)]
     reading = @bands[arrivals.band].reading
-    ahead = @bands[arrivals.band + 1..]
+    ahead = @bands[arrivals.band + 1..].first_items(look_ahead)
     for output in aim.sample(arrivals.outputs, per_band, reading, ahead, @rounding) {
       corners.push(Corner { band: arrivals.band, entry: Entry { reading, output } })
     }
@@ -244,12 +268,13 @@ fn Search.starts(self, frontier: [Arrivals]) -> List<Corner> {
   corners
 }
 
-fn Search.open_cone(edit self, start: Corner) {
+// Returns false if it gave up on a cone that was still open.
+fn Search.open_cone(edit self, start: Corner, may_idle: Bool) -> Bool {
   proved require readings_rise(@bands) and @is_placed(start)
   claim @extends(old self)
-  claim @has_left(start.entry)
+  claim if result { @has_left(start.entry) }
 
-  var cone = Cone(start.entry, @rounding)
+  var cone = Cone(start.entry, @rounding), last_end = start.band
   for band in start.band + 1..@bands.size {
     invariant every to: Entry {
       if leads_to(@bands, @rounding, start.entry, to) and to.reading >= @bands[band - 1].reading {
@@ -264,18 +289,26 @@ fn Search.open_cone(edit self, start: Corner) {
     }
 
     cone.narrow(@bands[band])
-    if cone.is_closed() { return }
-    if cone.ends_at(@bands[band].reading) is some(outputs) { @reach(band, outputs) }
+    if cone.is_closed() { return true }
+    if cone.ends_at(@bands[band].reading) is some(outputs) {
+      @reach(band, outputs)
+      last_end = band
+    } else if is_idle(last_end - start.band, band - last_end) {
+      if not may_idle { return false }
+      @effort.idle()
+    }
   }
+
+  true
 }
 
 // Finds each corner's predecessor again. Storing them would split the runs into single outputs.
-fn Search.trace_back(self, rounds: [List<Arrivals>], last_output: Value) -> List<Entry> {
+fn Search.trace_back(self, rounds: [Round], last_output: Value) -> List<Entry> {
   last = @bands.size - 1
   end = Entry { reading: @bands[last].reading, output: last_output }
   var corner = Corner { band: last, entry: end }, entries: List<Entry> = [end]
-  for frontier in reverse rounds {
-    starts = @starts(frontier)
+  for round in reverse rounds {
+    starts = @starts(round.frontier, round.look_ahead)
     corner = starts.first_where(start => @connects(start, corner))
       else panic("a corner is reached from the round before")
     entries.push(corner.entry)

@@ -52,13 +52,15 @@ test "a search with a size limit gives up just when no chain fits" (
   given = walk(steps)
   fewest = model.fewest_entries(given, rounding) else return
   bands = tighten(given)
-  expect find_chain_within(bands, rounding, 1000, fewest) == find_chain(bands, rounding, 1000)
+  expect find_chain_within(bands, rounding, 1000, fewest).entries
+    == find_chain(bands, rounding, 1000).entries
   if fewest > 1 {
-    expect find_chain_within(bands, rounding, 1000, fewest - 1) is none
+    expect find_chain_within(bands, rounding, 1000, fewest - 1)
+      == Finding { entries: none, lower_bound: fewest, is_sampled: false }
   }
 }
 
-test "a strict search gives up just when its chain wouldn't fit" (
+test "a thinned search gives up just when its chain wouldn't fit" (
   steps: Steps,
   rounding: Rounding,
   beam: NarrowBeam,
@@ -66,9 +68,27 @@ test "a strict search gives up just when its chain wouldn't fit" (
   bands = tighten(walk(steps)) catch _ { return }
   chain = find_chain(bands, rounding, beam)
   for size in 1..=bands.size {
-    found = find_chain_within(bands, rounding, beam, size, is_strict: true)
-    expect if chain.entries.size <= size { found == chain } else { found is none }
+    found = find_chain_within(bands, rounding, beam, size)
+    expect if chain.entries.size <= size {
+      found.entries == chain.entries
+    } else {
+      found.entries is none
+    }
+
+    expect found.lower_bound == min(chain.lower_bound, size + 1)
   }
+}
+
+test "an idle cone is only cut short when it may not idle, and then it says so" {
+  // These bow so little that a cone from the first stays open, and only ends at the second and
+  // last.
+  var bands = List.filled_by(200, at => measured(at * 10.pow(9) + at * at, at, at))
+  bands.push(measured(200 * 10.pow(9) + 200, 200, 200))
+  may_idle = each(true, false)
+  var search = Search(bands, :down, 4)
+  start = Corner { band: 0, entry: Entry { reading: 0, output: 0 } }
+  expect search.open_cone(start, may_idle) == may_idle
+  expect search.touched_bands == if may_idle { [0, 1, 200].list() } else { [0, 1].list() }
 }
 
 test "a size is ruled out just when no chain fits, unless the beam is too narrow to tell" (

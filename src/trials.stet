@@ -4,7 +4,7 @@ import ./bands
 import ./bends
 import ./calibrate { Calibration, is_acceptable }
 import ./instrument { Entry, Rounding, Table }
-import ./margins { guard_of, largest_half_width, narrowed_by }
+import ./margins { guard_of, halfway_in_bits, largest_half_width, narrowed_by }
 import ./measurements { Measurement }
 import ./rules { is_good, is_too_few, is_too_narrow, keeps_guard, needs_entries }
 import ./search { Beam }
@@ -75,10 +75,9 @@ fn Trials.search_with(self, guard: Int) -> Trial {
 
   tightened = @bands_for(guard) else return Trial { guard, too_few: Int.max_value() }
   beam = @beam else search.default_beam(tightened.size)
-  chain = search.find_chain_within(tightened, @rounding, beam, @room)
-    else return Trial { guard, too_few: @room }
-  entries = bends.drop_needless(chain.entries, tightened, @rounding)
-  Trial { guard, too_few: chain.lower_bound - 1, entries, is_sampled: chain.is_sampled }
+  found = search.find_chain_within(tightened, @rounding, beam, @room)
+  entries = found.entries.map(chain => bends.drop_needless(chain, tightened, @rounding))
+  Trial { guard, too_few: found.lower_bound - 1, entries, is_sampled: found.is_sampled }
 }
 
 pub fn Trials.attempt(edit self, guard: Int) { @done.push(@search_with(guard)) }
@@ -122,6 +121,11 @@ fn Trials.next_guard(self, best: Trial) -> Int? {
   untried = missed.guard - best.guard - 1
   allowed = if best.is_sampled or missed.is_sampled { best.guard / 100 } else { 0 }
   if untried <= allowed { return none }
+
+  if missed.guard <= @largest_guard / 4 and best.guard < missed.guard / 4 {
+    return halfway_in_bits(best.guard, missed.guard)
+  }
+
   best.guard + untried.ceil_div(2)
 }
 

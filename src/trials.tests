@@ -38,3 +38,9 @@ test "a sampled search takes few steps, however wide the tolerances are" {
   trials = Trials(plain, given, 5, 16)
   expect trials.widen().guard == 9 * unit
 }
+
+test "one very wide row doesn't cost a search for each of its bits" {
+  given = [measured(0, -9, 9), measured(1, -9, 9), measured(2, 0, 10.pow(18))]
+  var trials = Trials(calibrate(given, :down, 2), given, 2, none)
+  expect trials.widen().guard == 7 and trials.done.size <= 16
+}

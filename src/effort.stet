@@ -1,0 +1,34 @@
+// Keeps a search from taking quadratic time. A step is one cone passing through one band.
+//
+// On a nearly straight sensor, a thin cone can stay open to the last band and end nowhere, and so
+// can the one from each corner after it. But such a cone may also end in the one long segment that
+// fits, so they're only cut short once they've taken their share of steps.
+
+const min_idle_gap = 64
+const min_idle_steps = 1 << 25
+const min_idle_steps_if_exhaustive = 1 << 28  // Such a search has its certainty to lose.
+const hurried_look_ahead = 1024
+
+pub type Effort { band_count: Size, idle_limit: i128, idle_steps: Int = 0 }
+
+// A wider beam is allowed more, so that one that's wide enough never cuts a cone short.
+pub fn Effort.new(beam: Int, band_count: Size) -> Effort {
+  Effort { band_count, idle_limit: max(i128(beam) * band_count, min_idle_steps) }
+}
+
+// Returns true if a cone has gone further since its last end than it went to reach that.
+pub fn is_idle(steps_to_last_end: Int, steps_since: Int) -> Bool {
+  steps_since > max(steps_to_last_end, min_idle_gap)
+}
+
+pub fn Effort.idle(edit self) { @idle_steps += 1 }
+
+// Returns true if the next cone may go on for as long as it's open.
+pub fn Effort.may_idle(self, is_exhaustive: Bool) -> Bool {
+  @idle_steps < @idle_limit or (is_exhaustive and @idle_steps < min_idle_steps_if_exhaustive)
+}
+
+// Returns how many bands to look through in aiming a start, since those cones stay open too.
+pub fn Effort.look_ahead(self) -> Size {
+  if @may_idle(false) { @band_count } else { hurried_look_ahead }
+}
