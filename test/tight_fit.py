@@ -39,3 +39,14 @@ check("a noisy converter", converter, "nearest", 12, seconds=SECONDS)
 check_beam_is_the_limit(converter, 12, "--beam", "512")
 check("eight rows", EIGHT_ROWS, "nearest", 3, "--zero", "33244", seconds=SECONDS)
 check_beam_is_the_limit(EIGHT_ROWS, 3, "--zero", "33244", "--beam", "65536")
+
+# Each is built around a table that has a margin of 1 or 3, so that table's size is enough, and so
+# is its guard.
+for number in range(6):
+    readings = (0, *sorted(random.sample(range(1000, 65000, 1000), random.randint(2, 5))), 65535)
+    outputs = [0]
+    for left, right in zip(readings, readings[1:]):
+        outputs.append(outputs[-1] + int((right - left) * random.uniform(6.8, 7.3)))
+    tolerance, options = (22, ("--guard", "3")) if number % 2 else (20, ())
+    rows = noisy(readings, outputs, random.randint(1, 10**9), tolerance)
+    check(f"planted table {number}", rows, "nearest", len(readings) + 1, *options, seconds=SECONDS)
