@@ -65,3 +65,6 @@ None.
 - Other CSV columns, blank lines and spaces around a cell are ignored. A second `reading`, `lowest`
   or `highest` column is refused.
 - The default beam is 2^25 divided by the number of distinct readings, kept from 64 to 65,536.
+- If I give no beam, wider ones are tried for some seconds before a size limit or a guard is refused,
+  unless it has been ruled out. The first table that fits is taken, so a lower limit may get a
+  shorter one, and `--guard G` may keep more than `most` finds. A beam that I give is the limit.

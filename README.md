@@ -46,7 +46,7 @@ a real note of two lines, and for any kind of break: LF, CR, VT, FF, U+0085, U+2
 | `-n`, `--max-entries N` | How many entries the instrument has room for. Required. |
 | `-r`, `--rounding NAME` | `down`, `nearest` (halves go up) or `up`. Required. |
 | `--margins N` | How many of the tightest margins to show. The default is 5. |
-| `--beam N` | The most corners to try for each entry. More takes longer, and may find a shorter table. |
+| `--beam N` | The most corners to try for each entry. More usually takes longer, and may find a shorter table. |
 | `--guard G` | Keep a guard of G, from 0 to 10^18. With `most`, keep the widest that fits. |
 | `--sizes` | List the widest guard that each size of table buys. |
 | `--zero R` | Give exactly 0 at R, the reading of the empty pan. It has to be one of your readings. |
@@ -127,6 +127,11 @@ spaced, and some aimed at the tolerances ahead. It then says that a shorter tabl
 it can still rule that out. Last, it repeats the search with *narrower* tolerances, to find a table
 of that size with more room to spare. Those searches may be sampled too, so even after "No shorter
 table exists", another table of that size may have wider margins.
+
+If you give no `--beam`, and a table that fits hasn't been found or ruled out, it tries again with
+the beam four times as wide, and so on for five to ten seconds. It does the same before it refuses
+`--guard G`. That can still miss a table that fits, and the refusal then says "no table was found".
+The size after "the shortest found has" is the default beam's, and may be several times what's needed.
 
 On a nearly straight sensor, a cone can stay open to the last reading and end nowhere, and following
 them all would take minutes. So once such cones have had their share of the time, which is up to a

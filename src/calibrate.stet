@@ -2,7 +2,7 @@
 import ./bands { Conflict }
 import ./bends
 import ./centering
-import ./instrument { Rounding, Table, Value }
+import ./instrument { Entry, Rounding, Table, Value }
 import ./measurements { Measurement }
 import ./rules { has_table, is_good, needs_entries }
 import ./search { Beam }
@@ -24,6 +24,21 @@ pub fn is_acceptable(lookup: Table, measurements: [Measurement]) -> Bool {
   lookup.entries.all(entry => readings.has(entry.reading)) and measurements.all(one => {
     lookup.covers(one.reading) and one.margin(lookup.output_at(one.reading)) >= 0
   })
+}
+
+// Makes a table of the corners that are needed. The check goes by the measurements as they were
+// supplied, and not by the search's bands.
+fn accept(
+  entries: [Entry],
+  tightened: [Measurement],
+  measurements: [Measurement],
+  rounding: Rounding,
+) -> Table {
+  claim result.rounding == rounding and is_good(result, measurements)
+
+  lookup = Table { entries: bends.drop_needless(entries, tightened, rounding), rounding }
+  if not is_acceptable(lookup, measurements) { panic("the search proposed a bad table") }
+  lookup
 }
 
 // If there's a `zero`, its row has to be the last of the measurements already.
@@ -57,13 +72,18 @@ pub fn calibrate(
   chosen_beam = beam else search.default_beam(tightened.size)
   chain = search.find_chain(tightened, rounding, chosen_beam)
   centered = centering.center(chain.entries, measurements, rounding, chosen_beam, zero)
-  entries = bends.drop_needless(centered, tightened, rounding)
+  var lookup = accept(centered, tightened, measurements, rounding), lower_bound = chain.lower_bound
+  if beam is none and lower_bound <= max_entries < lookup.entries.size {
+    (found, wider) = search.find_chain_wider(tightened, rounding, max_entries)
+    lower_bound = max(lower_bound, found.lower_bound)
+    if found.entries is some(entries) {
+      roomier = centering.center(entries, measurements, rounding, wider, zero, search.extra_steps)
+      lookup = accept(roomier, tightened, measurements, rounding)
+    }
+  }
 
-  // This goes by the measurements as they were supplied, and not by the search's bands. It comes
-  // before the size limit, since a refusal says that a table of this size exists.
-  lookup = Table { entries, rounding }
-  if not is_acceptable(lookup, measurements) { panic("the search proposed a bad table") }
-  lower_bound = chain.lower_bound
-  if entries.size > max_entries { fail TooLong { entry_count: entries.size, lower_bound } }
+  // The table is checked before the size limit, since a refusal says that one of its size exists.
+  entry_count = lookup.entries.size
+  if entry_count > max_entries { fail TooLong { entry_count, lower_bound } }
   Calibration { lookup, lower_bound }
 }

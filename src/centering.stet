@@ -33,6 +33,7 @@ fn chain_with_margin(
   rounding: Rounding,
   beam: Beam,
   zero: Value?,
+  max_steps: Int,
 ) -> Finding {
   // Every table has the same margins at the zero, so a small one there mustn't hold back the rest.
   tightened = bands.tighten(measurements.map(one => if one.reading == zero {
@@ -43,7 +44,7 @@ fn chain_with_margin(
     return Finding { entries: none, lower_bound: Int.max_value(), is_sampled: false }
   }
 
-  search.find_chain_within(tightened, rounding, beam, max_entries)
+  search.find_chain_within(tightened, rounding, beam, max_entries, max_steps)
 }
 
 // Bisects for the largest margin. Each step is a whole search, so it stops within 1% of that. If
@@ -54,12 +55,13 @@ pub fn center(
   rounding: Rounding,
   beam: Beam,
   zero: Value? = none,
+  max_steps: Int = Int.max_value(),
 ) -> List<Entry> {
   supplied = if zero is none { measurements } else { measurements[..measurements.size - 1] }
   rows = with_zero(merge_repeats(supplied), zero)
   largest = largest_half_width(rows)
-  var best = entries, achieved = 0, ceiling = largest, is_sampled = false
-  while ceiling - achieved > achieved / 100 {
+  var best = entries, achieved = 0, ceiling = largest, is_sampled = false, steps = 0
+  while ceiling - achieved > achieved / 100 and steps < max_steps {
     // A sampled search may be lucky at any margin, so the first ten halvings are all tried.
     margin = if is_sampled and ceiling < largest / 1000 and achieved < ceiling / 4 {
       halfway_in_bits(achieved, ceiling)
@@ -67,7 +69,8 @@ pub fn center(
       achieved + (ceiling - achieved).ceil_div(2)
     }
 
-    found = chain_with_margin(rows, margin, best.size, rounding, beam, zero)
+    found = chain_with_margin(rows, margin, best.size, rounding, beam, zero, max_steps - steps)
+    steps += found.steps
     is_sampled = is_sampled or found.is_sampled
     if found.entries is some(chain) {
       best = chain

@@ -1,4 +1,4 @@
-// Keeps a search from taking quadratic time. A step is one cone passing through one band.
+// Limits a search's time. A step is one cone passing through one band.
 //
 // On a nearly straight sensor, a thin cone can stay open to the last band and end nowhere, and so
 // can the one from each corner after it. But such a cone may also end in the one long segment that
@@ -9,12 +9,28 @@ const min_idle_steps = 1 << 25
 const min_idle_steps_if_exhaustive = 1 << 28  // Such a search has its certainty to lose.
 const hurried_look_ahead = 1024
 
-pub type Effort { band_count: Size, idle_limit: i128, idle_steps: Int = 0 }
+// What it costs to choose a corner, or to keep and sort one more run of outputs. Counting these
+// limits the memory too.
+const steps_to_store = 32
 
-// A wider beam is allowed more, so that one that's wide enough never cuts a cone short.
-pub fn Effort.new(beam: Int, band_count: Size) -> Effort {
-  Effort { band_count, idle_limit: max(i128(beam) * band_count, min_idle_steps) }
+pub type Effort {
+  band_count: Size,
+  max_steps: Int,
+  idle_limit: i128,
+  pub readonly steps: Int = 0,
+  idle_steps: Int = 0,
 }
+
+// A wider beam may idle more, so that one that's wide enough never cuts a cone short.
+pub fn Effort.new(beam: Int, band_count: Size, max_steps: Int = Int.max_value()) -> Effort {
+  Effort { band_count, max_steps, idle_limit: max(i128(beam) * band_count, min_idle_steps) }
+}
+
+pub fn Effort.step(edit self) { @steps += 1 }
+
+pub fn Effort.store(edit self, count: Int) { @steps += steps_to_store * count }
+
+pub fn Effort.is_spent(self) -> Bool { @steps >= @max_steps }
 
 // Returns true if a cone has gone further since its last end than it went to reach that.
 pub fn is_idle(steps_to_last_end: Int, steps_since: Int) -> Bool {

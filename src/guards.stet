@@ -108,8 +108,9 @@ pub fn keep(
     // as `most`, so that nothing that it offers is refused.
     trials = Trials(plain, measurements, max_entries, beam)
     widest = trials.widen()
+    if widest.guard < guard { trials.insist(guard) }
     most = accept(widest, trials, max_entries)
-    if most.guard < guard {
+    if most.guard < guard and not trials.has_offer(guard) {
       fail OutOfReach { guard, widest: most.guard, is_certain: most.is_widest }
     }
   }

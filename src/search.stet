@@ -17,7 +17,7 @@ pub type Beam = Int where it >= 4
 pub data Chain { entries: List<Entry>, lower_bound: Int }
 
 // What a search with a size limit found, if anything. No chain is shorter than `lower_bound`.
-pub data Finding { entries: List<Entry>?, lower_bound: Int, is_sampled: Bool }
+pub data Finding { entries: List<Entry>?, lower_bound: Int, is_sampled: Bool, steps: Int = 0 }
 
 // A whole-number output in the band with this index.
 data Corner { band: Size, entry: Entry }
@@ -48,6 +48,11 @@ pub fn default_beam(band_count: Int) -> Beam {
   ((1 << 25) / band_count).clamp(64, 1 << 16)
 }
 
+// What wider beams may spend to avoid a refusal. The steps take five to ten seconds, and a round's
+// corners take 200 MB at the widest.
+pub const extra_steps = 1 << 29
+const widest_extra_beam = 1 << 22
+
 // Returns a short chain, which is the shortest unless a round is thinned or cut short. `bands`
 // has to come from `bands.tighten`, so that each round gets at least one band further.
 pub fn find_chain(bands: [Measurement], rounding: Rounding, beam: Beam) -> Chain {
@@ -60,18 +65,19 @@ pub fn find_chain(bands: [Measurement], rounding: Rounding, beam: Beam) -> Chain
   Chain { entries, lower_bound: found.lower_bound }
 }
 
-// Does the same, but gives up once its chain wouldn't fit in `max_entries`.
+// Does the same, but gives up once its chain wouldn't fit in `max_entries`, or after `max_steps`.
 pub fn find_chain_within(
   bands: [Measurement],
   rounding: Rounding,
   beam: Beam,
   max_entries: Int,
+  max_steps: Int = Int.max_value(),
 ) -> Finding {
   require bands.size > 0
   proved require readings_rise(bands)
   claim needs_entries(bands, rounding, result.lower_bound)
 
-  var search = Search(bands, rounding, beam)
+  var search = Search(bands, rounding, beam, max_steps)
   proof first_entries_are_reached(search)
 
   // Up to the first round that's thinned or cut short, every chain is tried, and none has reached
@@ -90,8 +96,13 @@ pub fn find_chain_within(
     }
 
     // Another round would make a chain of `rounds.size + 2` entries.
-    if rounds.size + 2 > max_entries {
-      return Finding { entries: none, lower_bound, is_sampled: not is_exhaustive }
+    if rounds.size + 2 > max_entries or search.effort.is_spent() {
+      return Finding {
+        entries: none,
+        lower_bound,
+        is_sampled: not is_exhaustive,
+        steps: search.effort.steps,
+      }
     }
 
     spec before = search
@@ -107,7 +118,38 @@ pub fn find_chain_within(
   }
 
   end = search.reached_now[bands.size - 1].take_set().spans[0].low
-  Finding { entries: search.trace_back(rounds, end), lower_bound, is_sampled: not is_exhaustive }
+  Finding {
+    entries: search.trace_back(rounds, end),
+    lower_bound,
+    is_sampled: not is_exhaustive,
+    steps: search.effort.steps,
+  }
+}
+
+// Widens the default beam until a chain fits, the size is ruled out or `extra_steps` are spent.
+// Returns the last beam too.
+pub fn find_chain_wider(
+  bands: [Measurement],
+  rounding: Rounding,
+  max_entries: Int,
+) -> (Finding, Beam) {
+  require bands.size > 0
+  proved require readings_rise(bands)
+  claim needs_entries(bands, rounding, result.0.lower_bound)
+
+  var beam = default_beam(bands.size), steps = 0, lower_bound = 1
+  loop {
+    invariant needs_entries(bands, rounding, lower_bound)
+
+    beam *= 4
+    found = find_chain_within(bands, rounding, beam, max_entries, extra_steps - steps)
+    steps += found.steps
+    lower_bound = max(lower_bound, found.lower_bound)
+    is_settled = found.entries is not none or lower_bound > max_entries
+    if is_settled or steps >= extra_steps or 4 * beam > widest_extra_beam {
+      return (Finding { ..found, lower_bound, steps }, beam)
+    }
+  }
 }
 
 // Returns true if it's certain that no chain fits in `max_entries`. It stops at the first round
@@ -142,7 +184,12 @@ pub fn rules_out(bands: [Measurement], rounding: Rounding, beam: Beam, max_entri
 }
 
 // Starts with every output in the first band.
-fn Search.new(bands: [Measurement], rounding: Rounding, beam: Beam) -> Search {
+fn Search.new(
+  bands: [Measurement],
+  rounding: Rounding,
+  beam: Beam,
+  max_steps: Int = Int.max_value(),
+) -> Search {
   reached_earlier = List.filled(bands.size, SpanSet())
   reached_now = List.filled(bands.size, Pile())
   var search = Search {
@@ -151,7 +198,7 @@ fn Search.new(bands: [Measurement], rounding: Rounding, beam: Beam) -> Search {
     beam,
     reached_earlier,
     reached_now,
-    effort: Effort(beam, bands.size),
+    effort: Effort(beam, bands.size, max_steps),
   }
 
   search.reach(0, Span { low: bands[0].lowest, high: bands[0].highest })
@@ -165,7 +212,9 @@ fn Search.reach(edit self, band: Size, outputs: Span) {
   }
 
   if @reached_now[band].is_empty() { @touched_bands.push(band) }
+  span_count = @reached_now[band].span_count()
   @reached_now[band].add(outputs)
+  if @reached_now[band].span_count() > span_count { @effort.store(1) }
 }
 
 // Returns the corners that are new in this round, in order of their bands.
@@ -214,6 +263,7 @@ fn Search.go_on_from(edit self, round: Round, was_exhaustive: Bool) -> Bool {
   }
 
   starts = @starts(round.frontier, round.look_ahead)
+  @effort.store(starts.size)
   var is_exhaustive = was_exhaustive and @fits_beam(round.frontier)
   for at, start in starts {
     invariant if is_exhaustive { was_exhaustive and (old self).fits_beam(round.frontier) }
@@ -221,6 +271,7 @@ fn Search.go_on_from(edit self, round: Round, was_exhaustive: Bool) -> Bool {
       every done in starts[..at] { @has_left(done.entry) }
     }
 
+    if @effort.is_spent() { return false }
     if not @open_cone(start, @effort.may_idle(is_exhaustive)) { is_exhaustive = false }
   }
 
@@ -288,6 +339,7 @@ fn Search.open_cone(edit self, start: Corner, may_idle: Bool) -> Bool {
       }
     }
 
+    @effort.step()
     cone.narrow(@bands[band])
     if cone.is_closed() { return true }
     if cone.ends_at(@bands[band].reading) is some(outputs) {

@@ -56,7 +56,8 @@ test "a search with a size limit gives up just when no chain fits" (
     == find_chain(bands, rounding, 1000).entries
   if fewest > 1 {
     expect find_chain_within(bands, rounding, 1000, fewest - 1)
-      == Finding { entries: none, lower_bound: fewest, is_sampled: false }
+      is Finding { entries: none, is_sampled: false, .. }
+    expect find_chain_within(bands, rounding, 1000, fewest - 1).lower_bound == fewest
   }
 }
 
@@ -77,6 +78,27 @@ test "a thinned search gives up just when its chain wouldn't fit" (
 
     expect found.lower_bound == min(chain.lower_bound, size + 1)
   }
+}
+
+type StepLimit = Int where 0 <= it <= 2000
+
+test "a search that runs out of steps stops, and what it has found or ruled out is true" (
+  steps: Steps,
+  rounding: Rounding,
+  max_steps: StepLimit,
+) {
+  given = walk(steps)
+  fewest = model.fewest_entries(given, rounding) else return
+  found = find_chain_within(tighten(given), rounding, 1000, 99, max_steps)
+  expect found.lower_bound <= fewest
+  if found.entries is some(entries) {
+    expect model.is_good_table(given, entries, rounding) and entries.size == fewest
+  } else {
+    expect found.steps >= max_steps
+  }
+
+  // It may finish choosing a round's corners, which number at most 40 here.
+  expect found.steps <= max_steps + 32 * 40 + 33 * 10
 }
 
 test "an idle cone is only cut short when it may not idle, and then it says so" {

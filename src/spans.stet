@@ -175,6 +175,8 @@ pub fn Pile.new() -> Pile { Pile { spans: [], sorted_size: 0 } }
 
 pub fn Pile.is_empty(self) -> Bool { @spans.is_empty() }
 
+pub fn Pile.span_count(self) -> Size { @spans.size }
+
 pub fn Pile.add(edit self, span: Span) {
   claim every output: Value { @has(output) == ((old self).has(output) or span.has(output)) }
 

@@ -70,17 +70,33 @@ fn Trials.bands_for(self, guard: Int) -> List<Measurement>? {
   bands.tighten(narrowed_by(@measurements, guard)) catch bands.Conflict(_) { return none }
 }
 
-fn Trials.search_with(self, guard: Int) -> Trial {
+fn Trials.search_with(self, guard: Int, is_wider: Bool) -> Trial {
   claim is_too_few(@measurements, @rounding, result.guard, result.too_few)
 
   tightened = @bands_for(guard) else return Trial { guard, too_few: Int.max_value() }
-  beam = @beam else search.default_beam(tightened.size)
-  found = search.find_chain_within(tightened, @rounding, beam, @room)
+  found = if is_wider {
+    search.find_chain_wider(tightened, @rounding, @room).0
+  } else {
+    search.find_chain_within(
+      tightened,
+      @rounding,
+      @beam else search.default_beam(tightened.size),
+      @room,
+    )
+  }
+
   entries = found.entries.map(chain => bends.drop_needless(chain, tightened, @rounding))
   Trial { guard, too_few: found.lower_bound - 1, entries, is_sampled: found.is_sampled }
 }
 
-pub fn Trials.attempt(edit self, guard: Int) { @done.push(@search_with(guard)) }
+pub fn Trials.attempt(edit self, guard: Int) { @done.push(@search_with(guard, is_wider: false)) }
+
+// Tries wider beams than the default, unless the user chose the beam or the guard is ruled out.
+pub fn Trials.insist(edit self, guard: Int) {
+  if @beam is none and not @rule_out(guard, @room) {
+    @done.push(@search_with(guard, is_wider: true))
+  }
+}
 
 // Moves on to tables that are shorter than the widest offer. Wider guards didn't fit, and their
 // trials are dropped, since a long run of tables could fill the memory.
