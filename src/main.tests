@@ -452,6 +452,21 @@ test "--sizes only adds a section, which is the same with any guard" with scenar
   })
 }
 
+test "the table is no longer than the first of the sizes under it" with scenarios {
+  var given = List<Measurement>(), seed = 1
+  for at in 0..300 {
+    seed = seed * 16807 % 2147483647
+    middle = at * 100 + at * at / 15 + seed % 41
+    given.push(measured(at, middle - 50, middle + 50))
+  }
+
+  with_tool(() => {
+    output = run_command("-n 12 -r nearest --beam 8 --sizes", input: sheet_of(given)).stdout
+    expect output.starts_with("Table: 7 entries")
+      and output.contains("  entries  guard\n        7 ")
+  })
+}
+
 test "--zero gives 0 for the empty pan" with scenarios {
   expected = """
     Table: 2 entries (room for 4), rounded to the nearest, halves up
