@@ -132,6 +132,14 @@ fn main() -> u8 {
       }
   }
 
+  // Without a guard, the table is no longer than any of those choices.
+  claim before report.table_section(shown, _, _, _) {
+    last cli.read<Options> returned asked and if asked.sizes {
+      last sizes.compare returned comparison
+        and every choice in comparison.choices { shown.lookup.entries.size <= choice.entry_count }
+    }
+  }
+
   // The margins and the bends are those of the same table and measurements. A guard narrows the
   // measurements for the bends alone.
   claim before margins.tightest(lookup, used, _) {
