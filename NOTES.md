@@ -24,6 +24,7 @@ None.
    rounding. So does the table behind every guard or size that I'm offered with it.
 10. Every line below the header is read as one measurement, unless its cells are all empty or the
     input is refused.
+11. Without `--guard`, the printed table is no longer than any that the same run offers.
 
 ## Other rules
 - I must name the rounding, and there's no default. The instrument is taken to round the *rise* from
@@ -42,6 +43,8 @@ None.
   row of `--sizes` agrees with `most`.
 - For each row of `--sizes`, asking for its guard with the same other options gives a table of at
   most its entries.
+- After a sampled search, `--sizes` may find a shorter table than a run without it, and then prints
+  that one. Its size may still be refused as a size limit.
 - After a sampled search, a table may happen to keep more than the guard that's offered with it.
 - Whatever a plain run refuses is refused in the same words with `--guard` or `--sizes`, even if a
   sampled search with a guard might have been luckier.

@@ -76,7 +76,9 @@ largest half-width.
   can't be kept within the size limit, it's refused, and never lowered.
 - `--guard most` finds the widest guard within the size limit, and gives the shortest table for it.
 - `--sizes` lists the shortest table's size with its widest guard, and then each larger size within
-  the limit that buys a wider one. The list is the same with or without `--guard`.
+  the limit that buys a wider one. The list is the same with or without `--guard`. Without it, the
+  printed table is no longer than the first row. After a sampled search, that may be shorter than a
+  run without `--sizes` finds, so the same size may be refused as `-n`.
 
 For the example above, `--guard most --sizes` gives a table of 7 entries, with these lines:
 

@@ -87,3 +87,22 @@ pub fn calibrate(
   if entry_count > max_entries { fail TooLong { entry_count, lower_bound } }
   Calibration { lookup, lower_bound }
 }
+
+// Makes a plain table of entries that were found for a guard.
+pub fn adopt(
+  entries: [Entry],
+  guard: Int,
+  measurements: [Measurement],
+  rounding: Rounding,
+  beam: Beam?,
+  zero: Value?,
+) -> Table {
+  claim result.rounding == rounding and is_good(result, measurements)
+  claim result.entries.size <= max(entries.size, 1)
+
+  tightened = bands.tighten(measurements) catch Conflict(_) { panic("the entries meet them all") }
+  chosen_beam = beam else search.default_beam(tightened.size)
+  centered =
+    centering.center(entries, measurements, rounding, chosen_beam, zero, known_margin: guard)
+  accept(centered, tightened, measurements, rounding)
+}

@@ -48,7 +48,7 @@ fn chain_with_margin(
 }
 
 // Bisects for the largest margin. Each step is a whole search, so it stops within 1% of that. If
-// there's a `zero`, its row has to be the last.
+// there's a `zero`, its row has to be the last. The entries have to have `known_margin` already.
 pub fn center(
   take entries: List<Entry>,
   measurements: [Measurement],
@@ -56,11 +56,14 @@ pub fn center(
   beam: Beam,
   zero: Value? = none,
   max_steps: Int = Int.max_value(),
+  known_margin: Int = 0,
 ) -> List<Entry> {
+  claim result.size <= max(old entries.size, 1)
+
   supplied = if zero is none { measurements } else { measurements[..measurements.size - 1] }
   rows = with_zero(merge_repeats(supplied), zero)
   largest = largest_half_width(rows)
-  var best = entries, achieved = 0, ceiling = largest, is_sampled = false, steps = 0
+  var best = entries, achieved = known_margin, ceiling = largest, is_sampled = false, steps = 0
   while ceiling - achieved > achieved / 100 and steps < max_steps {
     // A sampled search may be lucky at any margin, so the first ten halvings are all tried.
     margin = if is_sampled and ceiling < largest / 1000 and achieved < ceiling / 4 {

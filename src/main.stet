@@ -62,11 +62,11 @@ fn complain(exit_code: u8, message: Str) -> u8 {
 }
 
 fn main() -> u8 {
-  // The only table that's shown is one that `calibrate` accepted for the file's own measurements,
-  // or with a guard, one that `guards.keep` did.
+  // The only table that's shown is one that `sizes.shorter_of` chose once `calibrate` had accepted
+  // the file's own measurements, or with a guard, one that `guards.keep` did.
   claim before io.write_stdout(_) { calibrate returned _ }
   claim before report.table_section(shown, _, _, _) {
-    last calibrate returned accepted and identical(shown, accepted)
+    last sizes.shorter_of returned accepted and identical(shown, accepted)
   }
 
   claim before report.guarded_table_section(shown, _, _, _, _, _) {
@@ -109,7 +109,7 @@ fn main() -> u8 {
             text, kept.lookup, kept.guard, request, asked.max_entries, supplied, zero,
           )
       } else {
-        last calibrate returned accepted
+        last sizes.shorter_of returned accepted
           and accepted.lookup.rounding == asked.rounding
           and accepted.lookup.entries.size <= asked.max_entries
           and is_good(accepted.lookup, supplied)
@@ -134,10 +134,11 @@ fn main() -> u8 {
 
   // Without a guard, the table is no longer than any of those choices.
   claim before report.table_section(shown, _, _, _) {
-    last cli.read<Options> returned asked and if asked.sizes {
-      last sizes.compare returned comparison
-        and every choice in comparison.choices { shown.lookup.entries.size <= choice.entry_count }
-    }
+    last cli.read<Options> returned asked
+      and if asked.sizes {
+        last sizes.compare returned comparison
+          and every choice in comparison.choices { shown.lookup.entries.size <= choice.entry_count }
+      }
   }
 
   // The margins and the bends are those of the same table and measurements. A guard narrows the
@@ -147,7 +148,7 @@ fn main() -> u8 {
       and last read_measurements returned supplied
       and used == supplied
       and if asked.guard is none {
-        last calibrate returned accepted and lookup == accepted.lookup
+        last sizes.shorter_of returned accepted and lookup == accepted.lookup
       } else {
         last guards.keep returned kept and lookup == kept.lookup
       }
@@ -159,7 +160,7 @@ fn main() -> u8 {
       and held == zero
       and last read_measurements returned supplied
       and if asked.guard is none {
-        last calibrate returned accepted and lookup == accepted.lookup and used == supplied
+        last sizes.shorter_of returned accepted and lookup == accepted.lookup and used == supplied
       } else {
         last guards.keep returned kept
           and lookup == kept.lookup
@@ -214,11 +215,23 @@ fn main() -> u8 {
     })
   }
 
-  var sections: List<Text> = if options.guard is some(request) {
+  guarded: (guards.Request, guards.Guarded)? = if options.guard is some(request) {
     kept = guards.keep(request, found, demands, options.max_entries, options.beam) catch e {
       return complain(exit_no_table, report.out_of_reach(e, zero))
     }
 
+    (request, kept)
+  } else {
+    none
+  }
+
+  comparison = if options.sizes {
+    sizes.compare(found, demands, options.max_entries, options.beam)
+  } else {
+    none
+  }
+
+  var sections: List<Text> = if guarded is some((request, kept)) {
     proof is_just_a_row(kept.lookup, given, zero, kept.guard)
     scope = scopes.of_guarded(kept, request, given, zero, options.max_entries, options.beam)
     narrowed = margins.narrowed_by(given, kept.guard)
@@ -232,20 +245,18 @@ fn main() -> u8 {
       ),
     ]
   } else {
-    proof is_just_a_row(found.lookup, given, zero, 0)
-    scope = scopes.of_plain(found, given, zero, options.beam)
+    plain = sizes.shorter_of(found, comparison, demands, options.beam, zero)
+    proof is_just_a_row(plain.lookup, given, zero, 0)
+    scope = scopes.of_plain(plain, given, zero, options.beam)
     [
-      report.table_section(found, options.max_entries, zero, scope),
-      report.margins_section(margins.tightest(found.lookup, given, options.margin_count)),
-      report.bends_section(bends.explain(found.lookup, given, zero), found.is_shortest(), scope),
+      report.table_section(plain, options.max_entries, zero, scope),
+      report.margins_section(margins.tightest(plain.lookup, given, options.margin_count)),
+      report.bends_section(bends.explain(plain.lookup, given, zero), plain.is_shortest(), scope),
     ]
   }
 
   spec table_text = sections[0]
-  if options.sizes {
-    comparison = sizes.compare(found, demands, options.max_entries, options.beam)
-    sections.push(report.sizes_section(comparison))
-  }
+  if comparison is some(offered) { sections.push(report.sizes_section(offered)) }
 
   output = sections.join("\n")
   prove table_text.bytes.is_prefix_of(output.bytes)

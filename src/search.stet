@@ -76,6 +76,7 @@ pub fn find_chain_within(
   require bands.size > 0
   proved require readings_rise(bands)
   claim needs_entries(bands, rounding, result.lower_bound)
+  claim if result.entries is some(entries) { entries.size <= max(max_entries, 1) }
 
   var search = Search(bands, rounding, beam, max_steps)
   proof first_entries_are_reached(search)

@@ -1,17 +1,18 @@
 // The guard that each size of table buys.
-import ./calibrate { Calibration, EntryLimit }
+import ./calibrate { Calibration, EntryLimit, adopt }
 import ./guards { Guard }
-import ./instrument { Rounding, Table }
+import ./instrument { Rounding, Table, Value }
 import ./measurements { Measurement }
-import ./rules { can_keep, keeps_guard, needs_entries }
+import ./rules { can_keep, is_good, keeps_guard, needs_entries }
 import ./search { Beam }
-import ./trials { Trials }
+import ./trials { Offer, Trials }
 
 // A table with this many entries keeps this guard.
 pub data Choice { entry_count: Int, guard: Int }
 
 // Both numbers rise from each choice to the next. If `is_certain`, no table does better.
-pub data Comparison { choices: List<Choice>, is_certain: Bool }
+// `shortest` is the table behind the first.
+pub data Comparison { choices: List<Choice>, is_certain: Bool, shortest: Offer }
 
 // Says that some choice is as short as the table, and keeps as wide a guard.
 spec fn is_matched(lookup: Table, guard: Int, choices: [Choice]) -> Bool {
@@ -50,14 +51,18 @@ pub fn compare(
 ) -> Comparison {
   proved require needs_entries(measurements, plain.lookup.rounding, plain.lower_bound)
   claim result.is_true(measurements, plain.lookup.rounding, max_entries)
+  claim every choice in result.choices { result.shortest.entries.size <= choice.entry_count }
 
   var trials = Trials(plain, measurements, max_entries, beam)
   var choices = List<Choice>(), is_certain = true
+  var shortest = Offer { guard: 0, entries: plain.lookup.entries }
   while trials.has_offer(0) {
     invariant every choice in choices {
       choice.entry_count <= max_entries
         and can_keep(measurements, trials.rounding, choice.guard, choice.entry_count)
     }
+
+    invariant every choice in choices { trials.room < shortest.entries.size <= choice.entry_count }
 
     // The choices so far account for every table that's too long for the room that's left.
     invariant every lookup: Table, guard: Guard {
@@ -73,10 +78,34 @@ pub fn compare(
     choices.push(Choice { entry_count: trials.checked(offer).entries.size, guard: offer.guard })
     is_certain = is_certain and trials.rule_out(offer.guard + 1, trials.room)
     trials.go_below(offer)
+    shortest = offer
   }
 
   Comparison {
     choices: choices.reversed(),
     is_certain: is_certain and trials.rule_out(0, trials.room),
+    shortest,
   }
+}
+
+// A sampled search for a guard can come upon a shorter table than the plain one did. Returns the
+// table to print above the comparison, if there is one.
+pub fn shorter_of(
+  plain: Calibration,
+  comparison: Comparison?,
+  measurements: [Measurement],
+  beam: Beam?,
+  zero: Value?,
+) -> Calibration {
+  claim result.lower_bound == plain.lower_bound and result.lookup.rounding == plain.lookup.rounding
+  claim result.lookup.entries.size <= plain.lookup.entries.size
+  claim if is_good(plain.lookup, measurements) { is_good(result.lookup, measurements) }
+  claim if comparison is some(found) {
+    result.lookup.entries.size <= max(found.shortest.entries.size, 1)
+  }
+
+  offer = comparison?.shortest else return plain
+  if offer.entries.size >= plain.lookup.entries.size { return plain }
+  lookup = adopt(offer.entries, offer.guard, measurements, plain.lookup.rounding, beam, zero)
+  Calibration { ..plain, lookup }
 }

@@ -1,3 +1,4 @@
+import ./bends
 import ./calibrate { calibrate }
 import ./guards
 import ./instrument { Rounding }
@@ -39,7 +40,13 @@ test "sampled choices rise, end with what most finds, and can each be asked for"
   given = wide_walk(steps)
   plain = calibrate(given, rounding, 99, beam)
   max_entries = plain.lookup.entries.size + spare
-  choices = compare(plain, given, max_entries, beam).choices
+  comparison = compare(plain, given, max_entries, beam)
+  choices = comparison.choices
+  shown = shorter_of(plain, comparison, given, beam, none).lookup
+  expect shown.entries.size <= choices[0].entry_count
+  expect bends.explain(shown, given).size == max(shown.entries.size - 2, 0)
+  expect shown == plain.lookup or choices[0].entry_count < plain.lookup.entries.size
+
   most = guards.keep(:most, plain, given, max_entries, beam)
   expect choices.last() == Choice { entry_count: most.lookup.entries.size, guard: most.guard }
   expect choices[0].entry_count <= plain.lookup.entries.size
