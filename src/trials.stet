@@ -138,7 +138,8 @@ fn Trials.next_guard(self, best: Trial) -> Int? {
   allowed = if best.is_sampled or missed.is_sampled { best.guard / 100 } else { 0 }
   if untried <= allowed { return none }
 
-  if missed.guard <= @largest_guard / 4 and best.guard < missed.guard / 4 {
+  // A sampled search may be lucky at any guard, so the first six halvings are all tried.
+  if missed.guard <= @largest_guard / 64 and best.guard < missed.guard / 4 {
     return halfway_in_bits(best.guard, missed.guard)
   }
 
