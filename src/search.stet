@@ -78,6 +78,7 @@ pub fn find_chain_within(
   claim needs_entries(bands, rounding, result.lower_bound)
   claim if result.entries is some(entries) { entries.size <= max(max_entries, 1) }
 
+  // The first band holds every good table's first entry, which is where the argument starts.
   var search = Search(bands, rounding, beam, max_steps)
   proof first_entries_are_reached(search)
 
@@ -85,9 +86,7 @@ pub fn find_chain_within(
   // the end.
   var rounds = List<Round>(), lower_bound = 1, is_exhaustive = true
   while search.reached_now[bands.size - 1].is_empty() {
-    invariant search.bands == bands and search.rounding == rounding
     invariant lower_bound >= 1 and needs_entries(bands, rounding, lower_bound)
-    invariant every output: Value { not search.reached_earlier[bands.size - 1].has(output) }
     invariant if is_exhaustive { search.has_left_every_earlier_corner() }
     invariant if is_exhaustive { search.has_reached_every_entry(lower_bound - 1) }
 
@@ -140,8 +139,6 @@ pub fn find_chain_wider(
 
   var beam = default_beam(bands.size), steps = 0, lower_bound = 1
   loop {
-    invariant needs_entries(bands, rounding, lower_bound)
-
     beam *= 4
     found = find_chain_within(bands, rounding, beam, max_entries, extra_steps - steps)
     steps += found.steps
