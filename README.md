@@ -52,8 +52,9 @@ a real note of two lines, and for any kind of break: LF, CR, VT, FF, U+0085, U+2
 | `--zero R` | Give exactly 0 at R, the reading of the empty pan. It has to be one of your readings. |
 
 Between the entries (x0, y0) and (x1, y1), the instrument is taken to give
-`y0 + round((y1 - y0) * (x - x0) / (x1 - x0))`, with an exact product and one rounding. A margin is
-the distance from that output to the nearer end of the interval.
+`y0 + round((y1 - y0) * (x - x0) / (x1 - x0))`, with an exact product and one rounding. One that
+rounds a negative output toward zero, or halves to even, isn't modeled. A margin is the distance from
+that output to the nearer end of the interval.
 
 A bend is explained in one of two ways, or else by `--zero`:
 - "Any segment through" names three measurements that no straight segment can meet, so *every* table
@@ -64,7 +65,9 @@ A bend is explained in one of two ways, or else by `--zero`:
 
 It exits with 0 for a table, 1 if none was found, 2 for bad input or options, and 3 if the output
 couldn't be written. With 1 it prints no table, and says how many entries the shortest that it found
-has, names two measurements that no table can meet, or says what the widest guard is.
+has, names two measurements that no table can meet, or says what the widest guard is. "These
+tolerances need N" only counts tables with entries at your readings, so before you widen a tolerance,
+consider measuring another reading near a bend.
 
 ## Spending spare entries on a guard
 The shortest table can run along the edges of your tolerances. A row's half-width is
@@ -127,13 +130,15 @@ corners where a segment can end. It goes on from all of those, so the first chai
 reading is the shortest. Where there are more corners than the beam, it tries a sample: some evenly
 spaced, and some aimed at the tolerances ahead. It then says that a shorter table may exist, unless
 it can still rule that out. Last, it repeats the search with *narrower* tolerances, to find a table
-of that size with more room to spare. Those searches may be sampled too, so even after "No shorter
-table exists", another table of that size may have wider margins.
+of that size with more room to spare. For that, the repeats of a reading count as the one interval
+that they share. Those searches may be sampled too, so even after "No shorter table exists", another
+table of that size may have wider margins.
 
-If you give no `--beam`, and a table that fits hasn't been found or ruled out, it tries again with
-the beam four times as wide, and so on for five to ten seconds. It does the same before it refuses
-`--guard G`. That can still miss a table that fits, and the refusal then says "no table was found".
-The size after "the shortest found has" is the default beam's, and may be several times what's needed.
+On noisy data, a sampled search can give several times the entries that are needed. If you give no
+`--beam`, and a table that fits hasn't been found or ruled out, it tries again with the beam four
+times as wide, and so on for up to about ten seconds. It does the same before it refuses `--guard G`.
+That can still miss a table that fits. The refusal then says "no table was found", with the size or
+the guard that the default beam found. A beam that you give is never widened.
 
 On a nearly straight sensor, a cone can stay open to the last reading and end nowhere, and following
 them all would take minutes. So once such cones have had their share of the time, which is up to a
@@ -146,9 +151,11 @@ Up to about 3,000 readings with tolerances of a few steps are usually searched i
 second. Tolerances that are millions of steps wide take some 15 seconds, and a million readings take
 about 20 seconds and 500 MB. At the default beam, the worst input that we could devise took 1 GB.
 With wide tolerances, time and memory grow with the beam, and one in the billions can use up the
-machine's memory. `--guard` took one to three times as long as a plain run on the inputs that we
-timed. `--sizes` takes a few more searches for each row, which came to about a minute for 10 rows on
-a million readings.
+machine's memory. `--guard most` takes a few times as long as a plain run, or a few seconds if that's
+more. Where a plain run took under a second, the longest that we saw was about ten seconds, on inputs
+with tolerances of 10^15 or more. `--sizes` takes a few more searches for each row. That came to about
+a minute for 10 rows on a million readings, and also for 4,096 readings of a parabola with `-n 256`.
+A smaller `--beam` shortens it.
 
 `--zero` adds one row to each search, and up to two searches without it to choose the words above.
 That usually takes about as long as a plain run. A zero near the edge of its tolerance can take a few
@@ -170,7 +177,7 @@ Checked on every run, with a proof that the check can't be skipped:
 - Each row of `--sizes`, and the widest guard that a refusal offers, comes from a table that passed
   the same checks. So does the size that a refusal says is enough, apart from the size limit.
 
-Proved, for every input and every beam:
+Proved, for every input and every beam, however short the search was cut:
 - The program works out a table's outputs by the formula above, and they never fall anywhere from the
   first entry to the last.
 - The table and the rows of `--sizes` that are printed are the ones that were checked.
@@ -183,6 +190,7 @@ Proved, for every input and every beam:
   "no table that fits keeps a guard of G: the widest is W".
 - `--sizes` misses nothing, unless it ends with "Other tables may do better". For any table that
   fits, it has a row with no more entries and at least as wide a guard.
+- Without `--guard`, the printed table has no more entries than any row of `--sizes` under it.
 - With `--zero`, refusals, `--sizes` and statements that mention the zero are true of the tables that
   give 0 at R. The other statements about shorter tables and wider guards are true of every table.
 
@@ -210,6 +218,10 @@ Only tested:
 - That with `--zero` and no sampled search, the size, the room to spare, the guards and the sizes are
   the model's, and a statement keeps its usual words whenever they're true. Also the line "Zero is
   held", and that a bend is only put down to the zero when no measurement explains it.
+- That repeats give the plain table of the one row that they share, as does `most` if no wider guard
+  fits.
+- That wider beams find the tables planted in some noisy inputs, and that nearly straight sensors
+  don't take minutes.
 - The count of rows that are too narrow for the guard.
 - That without `--zero`, a beam of 128 finds a straight table whenever one has a step to spare at
   every measurement.
@@ -218,4 +230,4 @@ Only tested:
 - The list of margins, that a bend is explained by the measurements that miss by the most, and the
   printing of margins, bends and the two measurements in a conflict. That includes the warning that a
   shorter table may not need a bend. The printed text is read back and compared with the model, and
-  test/large.py, which needs Python 3, checks it on large inputs.
+  the scripts in test/, which need Python 3, check it on large inputs.
