@@ -76,6 +76,57 @@ test "words an arch, a bend that rounding forces, and no bend" with scenarios {
   })
 }
 
+test "rows may be in any order, and exact ones can force a bend" with scenarios {
+  expected = """
+    Table: 3 entries (room for 4), rounded to the nearest, halves up
+      reading  output
+          100       0
+          500      13
+          800      24
+    No shorter table exists.
+
+    Tightest margins
+      reading  lowest  output  highest  margin
+          100       0       0        0       0
+          200       3       3        3       0
+          500      13      13       13       0
+          800      24      24       24       0
+
+    Bends
+      At 500: reading 500 needs 13 to 13, but
+        without this entry the table gives 14.
+
+    """
+  with_tool(() => {
+    scenarios.write_file("weights.csv", header + "500,13,13\n100,0,0\n800,24,24\n200,3,3\n")
+    expect run_command("weights.csv --max-entries 4 --rounding nearest")
+      == CommandResult { stdout: expected }
+  })
+}
+
+test "one repeated reading gives one entry, in the middle of what its rows share" with scenarios {
+  expected = """
+    Table: 1 entry (room for 1), rounded down
+      reading  output
+          500      22
+    No shorter table exists.
+
+    Tightest margins
+      reading  lowest  output  highest  margin
+          500      20      22       24       2
+          500      14      22       26       4
+          500      17      22       30       5
+
+    Bends
+      None.
+
+    """
+  with_tool(() => {
+    expect run_command("-n 1 -r down", input: header + "500,17,30\n500,20,24\n500,14,26\n")
+      == CommandResult { stdout: expected }
+  })
+}
+
 test "prints no table when none meets the tolerances" with scenarios {
   with_tool(() => {
     expect run_command("knee.csv -n 2 -r down")
@@ -87,6 +138,16 @@ test "prints no table when none meets the tolerances" with scenarios {
     expect run_command("-n 9 -r up", input: header + "1,5,6\n1,3,4\n") == refusal(
       1,
       "no table exists: no output is inside both reading 1 (5 to 6) and reading 1 (3 to 4)",
+    )
+  })
+}
+
+test "a conflict names its two rows, among others that could be met" with scenarios {
+  input = header + "100,0,4\n200,48,52\n300,40,47\n400,98,102\n"
+  with_tool(() => {
+    expect run_command("-n 8 -r up", input: input) == refusal(
+      1,
+      "no table exists: the output would have to fall between reading 200 (48 to 52) and reading 300 (40 to 47)",
     )
   })
 }
@@ -116,6 +177,16 @@ test "a thinned search says no more than it knows" with scenarios {
   })
 }
 
+test "a beam that's given is never widened to avoid a refusal" with scenarios {
+  input = header + "0,0,60\n1,75,75\n2,140,140\n"
+  with_tool(() => {
+    expect run_command("-n 2 -r down --beam 4", input: input) == refusal(
+      1,
+      "no table was found that fits in 2 entries: the shortest found has 3, but a larger --beam may do better",
+    )
+  })
+}
+
 test "a bend that only the thinning caused isn't said to be forced" with scenarios {
   line = header + "0,0,900000\n1,1100001,1100001\n2,2100000,2100000\n"
   with_tool(() => {
@@ -137,6 +208,16 @@ test "bad input and bad options exit with 2" with scenarios {
     for arguments in ["-n 4", "-r up", "-n 0 -r up", "-n 4 -r sideways"] {
       expect run_command("knee.csv {arguments}").exit_code == 2
     }
+  })
+}
+
+test "a second column of ours is refused, and so are rows that are all empty" with scenarios {
+  twice = "reading,lowest,highest,lowest\n0,-2,2,-1\n100,8,12,9\n"
+  with_tool(() => {
+    expect run_command("-n 8 -r nearest", input: twice)
+      == refusal(2, "two columns are called lowest")
+    expect run_command("-n 8 -r nearest", input: header + ",,\n\n")
+      == refusal(2, "there are no measurements")
   })
 }
 
@@ -679,6 +760,62 @@ test "a zero that costs an entry isn't said to leave no shorter table" with scen
   with_tool(() => {
     expect run_command("-n 3 -r down --margins 1", input: input).stdout.starts_with("Table: 2")
     expect run_command("-n 3 -r down --margins 1 --zero 10", input: input)
+      == CommandResult { stdout: expected }
+  })
+}
+
+test "a zero that's off the line between its neighbors becomes an entry" with scenarios {
+  expected = """
+    Table: 3 entries (room for 3), rounded to the nearest, halves up
+      reading  output
+         -100     -20
+            0       0
+          100      32
+    No shorter table holds the zero.
+    Zero is held at reading 0.
+
+    Tightest margins
+      reading  lowest  output  highest  margin
+         -100     -21     -20      -19       1
+          100      31      32       33       1
+            0      -8       0        8       8
+
+    Bends
+      At 0: zero is held at reading 0, but
+        without this entry the table gives 6. A shorter table without the zero may not need this bend.
+
+    """
+  input = header + "-100,-21,-19\n0,-8,8\n100,31,33\n"
+  with_tool(() => {
+    expect run_command("-n 3 -r nearest --zero 0", input: input)
+      == CommandResult { stdout: expected }
+  })
+}
+
+test "a zero near the edge of its row limits the guard" with scenarios {
+  expected = """
+    Table: 2 entries (room for 3), rounded to the nearest, halves up
+      reading  output
+           40       0
+          240     100
+    No shorter table keeps a guard of 1.
+    No table that fits holds the zero and keeps a wider guard.
+    Too narrow for the guard: 1 of 3 rows.
+    Zero is held at reading 40.
+
+    Tightest margins
+      reading  lowest  output  highest  margin
+          140      50      50       50       0
+           40      -1       0        9       1
+          240      95     100      105       5
+
+    Bends (intervals narrowed by the guard)
+      None.
+
+    """
+  input = header + "40,-1,9\n140,50,50\n240,95,105\n"
+  with_tool(() => {
+    expect run_command("-n 3 -r nearest --zero 40 --guard most", input: input)
       == CommandResult { stdout: expected }
   })
 }
