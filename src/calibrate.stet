@@ -70,9 +70,10 @@ pub fn calibrate(
 
   tightened = bands.tighten(measurements)
   chosen_beam = beam else search.default_beam(tightened.size)
-  chain = search.find_chain(tightened, rounding, chosen_beam)
-  centered = centering.center(chain.entries, measurements, rounding, chosen_beam, zero)
-  var lookup = accept(centered, tightened, measurements, rounding), lower_bound = chain.lower_bound
+  first = search.find_chain(tightened, rounding, chosen_beam, tightened.size)
+  chain = first.entries else panic("an entry in each band is enough")
+  centered = centering.center(chain, measurements, rounding, chosen_beam, zero)
+  var lookup = accept(centered, tightened, measurements, rounding), lower_bound = first.lower_bound
   if beam is none and lower_bound <= max_entries < lookup.entries.size {
     (found, wider) = search.find_chain_wider(tightened, rounding, max_entries)
     lower_bound = max(lower_bound, found.lower_bound)

@@ -26,6 +26,7 @@ fn merge_repeats(measurements: [Measurement]) -> List<Measurement> {
   merged
 }
 
+// Returns none if no table of any size has the margin.
 fn chain_with_margin(
   measurements: [Measurement],
   margin: Int,
@@ -34,17 +35,17 @@ fn chain_with_margin(
   beam: Beam,
   zero: Value?,
   max_steps: Int,
-) -> Finding {
+) -> Finding? {
   // Every table has the same margins at the zero, so a small one there mustn't hold back the rest.
   tightened = bands.tighten(measurements.map(one => if one.reading == zero {
     one
   } else {
     one.narrowed(margin)
   })) catch bands.Conflict(_) {
-    return Finding { entries: none, lower_bound: Int.max_value(), is_sampled: false }
+    return none
   }
 
-  search.find_chain_within(tightened, rounding, beam, max_entries, max_steps)
+  search.find_chain(tightened, rounding, beam, max_entries, max_steps)
 }
 
 // Bisects for the largest margin. Each step is a whole search, so it stops within 1% of that. If
@@ -73,9 +74,12 @@ pub fn center(
     }
 
     found = chain_with_margin(rows, margin, best.size, rounding, beam, zero, max_steps - steps)
-    steps += found.steps
-    is_sampled = is_sampled or found.is_sampled
-    if found.entries is some(chain) {
+    if found is some(searched) {
+      steps += searched.steps
+      is_sampled = is_sampled or searched.is_sampled
+    }
+
+    if found?.entries is some(chain) {
       best = chain
       achieved = margin
     } else {

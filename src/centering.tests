@@ -4,11 +4,8 @@ import ./samples { Steps, measured, walk }
 
 test "no table of the same size has a larger smallest margin" (steps: Steps, rounding: Rounding) {
   given = walk(steps).map(one => measured(one.reading, one.lowest - 2, one.highest + 2))
-  first = search.find_chain(
-    bands.tighten(given) catch bands.Conflict(_) { return },
-    rounding,
-    1000,
-  ).entries
+  tightened = bands.tighten(given) catch bands.Conflict(_) { return }
+  first = search.find_chain(tightened, rounding, 1000, 99).entries else panic("there's room")
   entries = center(first, given, rounding, 1000)
   expect entries.size == first.size and model.is_good_table(given, entries, rounding)
 

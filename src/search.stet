@@ -14,10 +14,10 @@ import ./spans { Pile, Span, SpanSet, spaced_rank }
 // The most corners that a round opens a cone at. That's at least both ends of two bands.
 pub type Beam = Int where it >= 4
 
-pub data Chain { entries: List<Entry>, lower_bound: Int }
-
-// What a search with a size limit found, if anything. No chain is shorter than `lower_bound`.
+// What a search found, if anything. No chain has fewer entries than `lower_bound`.
 pub data Finding { entries: List<Entry>?, lower_bound: Int, is_sampled: Bool, steps: Int = 0 }
+
+pub fn Finding.rules_out(self, max_entries: Int) -> Bool { @lower_bound > max_entries }
 
 // A whole-number output in the band with this index.
 data Corner { band: Size, entry: Entry }
@@ -53,20 +53,10 @@ pub fn default_beam(band_count: Int) -> Beam {
 pub const extra_steps = 1 << 29
 const widest_extra_beam = 1 << 22
 
-// Returns a short chain, which is the shortest unless a round is thinned or cut short. `bands`
-// has to come from `bands.tighten`, so that each round gets at least one band further.
-pub fn find_chain(bands: [Measurement], rounding: Rounding, beam: Beam) -> Chain {
-  require bands.size > 0
-  proved require readings_rise(bands)
-  claim needs_entries(bands, rounding, result.lower_bound)
-
-  found = find_chain_within(bands, rounding, beam, bands.size)
-  entries = found.entries else panic("an entry in each band is enough")
-  Chain { entries, lower_bound: found.lower_bound }
-}
-
-// Does the same, but gives up once its chain wouldn't fit in `max_entries`, or after `max_steps`.
-pub fn find_chain_within(
+// Finds a short chain, which is the shortest unless a round is thinned or cut short. It gives up
+// once that wouldn't fit in `max_entries`, or after `max_steps`. `bands` has to come from
+// `bands.tighten`, so that each round gets at least one band further.
+pub fn find_chain(
   bands: [Measurement],
   rounding: Rounding,
   beam: Beam,
@@ -140,7 +130,7 @@ pub fn find_chain_wider(
   var beam = default_beam(bands.size), steps = 0, lower_bound = 1
   loop {
     beam *= 4
-    found = find_chain_within(bands, rounding, beam, max_entries, extra_steps - steps)
+    found = find_chain(bands, rounding, beam, max_entries, extra_steps - steps)
     steps += found.steps
     lower_bound = max(lower_bound, found.lower_bound)
     is_settled = found.entries is not none or lower_bound > max_entries

@@ -2,6 +2,13 @@ import ./bands { tighten }
 import ./model
 import ./samples { Steps, measured, walk }
 
+// A search with room for an entry in each band, which always finds a chain.
+fn find_any_chain(bands: [Measurement], rounding: Rounding, beam: Beam) -> Finding {
+  find_chain(bands, rounding, beam, bands.size)
+}
+
+fn Finding.chain(self) -> List<Entry> { @entries else panic("it found a chain") }
+
 test "finds a good table with the fewest entries" (steps: Steps, rounding: Rounding) {
   given = walk(steps)
   fewest = model.fewest_entries(given, rounding) else {
@@ -9,9 +16,9 @@ test "finds a good table with the fewest entries" (steps: Steps, rounding: Round
     return
   }
 
-  chain = find_chain(tighten(given), rounding, 1000)
-  expect model.is_good_table(given, chain.entries, rounding)
-  expect chain.entries.size == fewest and chain.lower_bound == fewest
+  found = find_any_chain(tighten(given), rounding, 1000)
+  expect model.is_good_table(given, found.chain(), rounding)
+  expect found.chain().size == fewest and found.lower_bound == fewest
 }
 
 type NarrowBeam = Int where 4 <= it <= 8
@@ -23,26 +30,26 @@ test "a narrow beam still finds a good table, and its lower bound is true" (
 ) {
   given = walk(steps).map(one => measured(one.reading, one.lowest, 2 * one.highest - one.lowest))
   fewest = model.fewest_entries(given, rounding) else return
-  chain = find_chain(tighten(given), rounding, beam)
-  expect model.is_good_table(given, chain.entries, rounding)
-  expect chain.lower_bound <= fewest <= chain.entries.size
+  found = find_any_chain(tighten(given), rounding, beam)
+  expect model.is_good_table(given, found.chain(), rounding)
+  expect found.lower_bound <= fewest <= found.chain().size
 }
 
 test "a beam that misses the only straight line doesn't rule it out" {
   bands = [measured(0, 0, 90), measured(1, 110, 110), measured(2, 210, 210)]
-  narrow = find_chain(bands, :down, 4)
-  expect narrow.entries.size == 3 and narrow.lower_bound == 2
-  expect find_chain(bands, :down, 91).entries.size == 2
+  narrow = find_any_chain(bands, :down, 4)
+  expect narrow.chain().size == 3 and narrow.lower_bound == 2
+  expect find_any_chain(bands, :down, 91).chain().size == 2
 }
 
 test "the rounding can decide how many entries it takes" {
   bands = [measured(0, 0, 0), measured(1, 0, 0), measured(2, 1, 1)]
-  expect find_chain(bands, :down, 4).entries.size == 2
-  expect find_chain(bands, each(:nearest, :up), 4).entries.size == 3
+  expect find_any_chain(bands, :down, 4).chain().size == 2
+  expect find_any_chain(bands, each(:nearest, :up), 4).chain().size == 3
 }
 
 test "one reading takes one entry" {
-  expect find_chain([measured(7, 3, 3)], :down, 4).entries == [Entry { reading: 7, output: 3 }]
+  expect find_any_chain([measured(7, 3, 3)], :down, 4).chain() == [Entry { reading: 7, output: 3 }]
 }
 
 test "a search with a size limit gives up just when no chain fits" (
@@ -52,12 +59,12 @@ test "a search with a size limit gives up just when no chain fits" (
   given = walk(steps)
   fewest = model.fewest_entries(given, rounding) else return
   bands = tighten(given)
-  expect find_chain_within(bands, rounding, 1000, fewest).entries
-    == find_chain(bands, rounding, 1000).entries
+  expect find_chain(bands, rounding, 1000, fewest).entries
+    == find_any_chain(bands, rounding, 1000).entries
   if fewest > 1 {
-    expect find_chain_within(bands, rounding, 1000, fewest - 1)
+    expect find_chain(bands, rounding, 1000, fewest - 1)
       is Finding { entries: none, is_sampled: false, .. }
-    expect find_chain_within(bands, rounding, 1000, fewest - 1).lower_bound == fewest
+    expect find_chain(bands, rounding, 1000, fewest - 1).lower_bound == fewest
   }
 }
 
@@ -67,16 +74,16 @@ test "a thinned search gives up just when its chain wouldn't fit" (
   beam: NarrowBeam,
 ) {
   bands = tighten(walk(steps)) catch _ { return }
-  chain = find_chain(bands, rounding, beam)
+  unlimited = find_any_chain(bands, rounding, beam)
   for size in 1..=bands.size {
-    found = find_chain_within(bands, rounding, beam, size)
-    expect if chain.entries.size <= size {
-      found.entries == chain.entries
+    found = find_chain(bands, rounding, beam, size)
+    expect if unlimited.chain().size <= size {
+      found.entries == unlimited.entries
     } else {
       found.entries is none
     }
 
-    expect found.lower_bound == min(chain.lower_bound, size + 1)
+    expect found.lower_bound == min(unlimited.lower_bound, size + 1)
   }
 }
 
@@ -89,7 +96,7 @@ test "a search that runs out of steps stops, and what it has found or ruled out 
 ) {
   given = walk(steps)
   fewest = model.fewest_entries(given, rounding) else return
-  found = find_chain_within(tighten(given), rounding, 1000, 99, max_steps)
+  found = find_chain(tighten(given), rounding, 1000, 99, max_steps)
   expect found.lower_bound <= fewest
   if found.entries is some(entries) {
     expect model.is_good_table(given, entries, rounding) and entries.size == fewest
@@ -124,7 +131,7 @@ test "a size is ruled out just when no chain fits, unless the beam is too narrow
   for size in 0..=bands.size {
     expect rules_out(bands, rounding, 1000, size) == (size < fewest)
     expect rules_out(bands, rounding, beam, size)
-      == (size < find_chain(bands, rounding, beam).lower_bound)
+      == (size < find_any_chain(bands, rounding, beam).lower_bound)
   }
 
   expect not rules_out(bands, rounding, 1000, Int.max_value())

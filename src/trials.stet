@@ -7,14 +7,35 @@ import ./instrument { Entry, Rounding, Table }
 import ./margins { guard_of, halfway_in_bits, largest_half_width, narrowed_by }
 import ./measurements { Measurement }
 import ./rules { is_good, is_too_few, is_too_narrow, keeps_guard, needs_entries }
-import ./search { Beam }
+import ./search { Beam, Finding }
 
-// No table of up to `too_few` entries keeps the guard. `entries` is what was found, if anything.
-data Trial { guard: Int, too_few: Int, entries: List<Entry>? = none, is_sampled: Bool = false }
+// What was found for a guard. That's none if no table of any size keeps it, so there was no search.
+data Trial { guard: Int, found: Finding? }
 
 // Entries that are proposed for a guard. That's the guard that was searched for, even if they
 // happen to keep more, so that asking for it repeats the search and finds them again.
 pub data Offer { guard: Int, entries: List<Entry> }
+
+spec fn Trial.is_true(self, measurements: [Measurement], rounding: Rounding) -> Bool {
+  every count: Int {
+    if @rules_out(count) { is_too_few(measurements, rounding, @guard, count) }
+  }
+}
+
+fn Trial.rules_out(self, max_entries: Int) -> Bool {
+  found = @found else return true
+  found.rules_out(max_entries)
+}
+
+fn Trial.fits(self, max_entries: Int) -> Bool {
+  @found?.entries is some(entries) and entries.size <= max_entries
+}
+
+fn Trial.is_sampled(self) -> Bool { @found is some(found) and found.is_sampled }
+
+fn Trial.offer(self) -> Offer {
+  Offer { guard: @guard, entries: @found?.entries else panic("only a trial that fits is offered") }
+}
 
 pub type Trials {
   pub readonly measurements: [Measurement],
@@ -27,9 +48,7 @@ pub type Trials {
   done: List<Trial>,
 }
   claim every one in @measurements { is_too_narrow(one, @largest_guard + 1) }
-  claim every trial in @done {
-    is_too_few(@measurements, @rounding, trial.guard, trial.too_few)
-  }
+  claim every trial in @done { trial.is_true(@measurements, @rounding) }
 
 // Starts from the plain table, so that a sampled search can't end with less than that gives.
 pub fn Trials.new(
@@ -40,10 +59,9 @@ pub fn Trials.new(
 ) -> Trials {
   proved require needs_entries(measurements, plain.lookup.rounding, plain.lower_bound)
 
-  unguarded = Trial {
-    guard: 0,
-    too_few: plain.lower_bound - 1,
+  found = Finding {
     entries: plain.lookup.entries,
+    lower_bound: plain.lower_bound,
     is_sampled: not plain.is_shortest(),
   }
 
@@ -53,7 +71,7 @@ pub fn Trials.new(
     beam,
     largest_guard: largest_half_width(measurements),
     room,
-    done: [unguarded, Trial { ..unguarded, guard: guard_of(plain.lookup, measurements) }],
+    done: [Trial { guard: 0, found }, Trial { guard: guard_of(plain.lookup, measurements), found }],
   }
 }
 
@@ -71,22 +89,17 @@ fn Trials.bands_for(self, guard: Int) -> List<Measurement>? {
 }
 
 fn Trials.search_with(self, guard: Int, is_wider: Bool) -> Trial {
-  claim is_too_few(@measurements, @rounding, result.guard, result.too_few)
+  claim result.is_true(@measurements, @rounding)
 
-  tightened = @bands_for(guard) else return Trial { guard, too_few: Int.max_value() }
+  tightened = @bands_for(guard) else return Trial { guard, found: none }
   found = if is_wider {
     search.find_chain_wider(tightened, @rounding, @room).0
   } else {
-    search.find_chain_within(
-      tightened,
-      @rounding,
-      @beam else search.default_beam(tightened.size),
-      @room,
-    )
+    search.find_chain(tightened, @rounding, @beam else search.default_beam(tightened.size), @room)
   }
 
   entries = found.entries.map(chain => bends.drop_needless(chain, tightened, @rounding))
-  Trial { guard, too_few: found.lower_bound - 1, entries, is_sampled: found.is_sampled }
+  Trial { guard, found: Finding { ..found, entries } }
 }
 
 pub fn Trials.attempt(edit self, guard: Int) { @done.push(@search_with(guard, is_wider: false)) }
@@ -105,14 +118,6 @@ pub fn Trials.go_below(edit self, widest: Offer) {
 
   @room = widest.entries.size - 1
   @done.retain(trial => trial.guard <= widest.guard)
-}
-
-fn Trial.fits(self, max_entries: Int) -> Bool {
-  @entries is some(entries) and entries.size <= max_entries
-}
-
-fn Trial.offer(self) -> Offer {
-  Offer { guard: @guard, entries: @entries else panic("only a trial that fits is offered") }
 }
 
 // Bisects for the widest guard that fits. A table that was found already has to fit.
@@ -135,7 +140,7 @@ fn Trials.next_guard(self, best: Trial) -> Int? {
 
   // Sampled searches are the slow ones, and can't promise the last 1% anyway.
   untried = missed.guard - best.guard - 1
-  allowed = if best.is_sampled or missed.is_sampled { best.guard / 100 } else { 0 }
+  allowed = if best.is_sampled() or missed.is_sampled() { best.guard / 100 } else { 0 }
   if untried <= allowed { return none }
 
   // A sampled search may be lucky at any guard, so the first six halvings are all tried.
@@ -180,7 +185,7 @@ pub fn Trials.rule_out(self, guard: Int, max_entries: Int) -> Bool {
   claim if result { is_too_few(@measurements, @rounding, guard, max_entries) }
 
   guard > @largest_guard
-    or @done.any(trial => trial.guard <= guard and trial.too_few >= max_entries)
+    or @done.any(trial => trial.guard <= guard and trial.rules_out(max_entries))
 }
 
 // Every offer passes this before it's given out. It goes by the measurements as they were supplied.
