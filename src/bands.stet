@@ -1,8 +1,9 @@
 // A band is the outputs that are still possible at a reading, given all of the measurements and
 // that the output never falls.
 import ./instrument { Table, output_never_falls }
+import ./margins { narrowed_by }
 import ./measurements { Measurement }
-import ./rules { is_good, is_measured, meets }
+import ./rules { is_good, is_measured, keeps_guard, meets }
 
 // Two measurements that no table of any size can meet.
 pub data Conflict { earlier: Measurement, later: Measurement }
@@ -75,6 +76,32 @@ pub fn tighten(measurements: [Measurement]) -> List<Measurement> {
   bands.dedup_by(band => band.reading)
   proof no_table_is_lost(measurements, bands)
   bands
+}
+
+// Says that no table that keeps the guard, or a wider one, is lost by going on with these bands.
+spec fn has_every_table(bands: List<Measurement>?, rows: [Measurement], guard: Int) -> Bool {
+  every lookup: Table, kept: Int {
+    if kept >= guard and keeps_guard(lookup, rows, kept) {
+      bands is some(tightened) and is_good(lookup, tightened)
+    }
+  }
+}
+
+// Returns the bands once `margin` is taken off each row, or none if no table meets what's left.
+pub fn with_margin(rows: [Measurement], margin: Int) -> List<Measurement>? {
+  claim if result is some(tightened) { readings_rise(tightened) }
+  claim has_every_table(result, rows, margin)
+
+  tighten(narrowed_by(rows, margin)) catch Conflict(_) { return none }
+}
+
+// Does the same for a guard, which also has to be within some row's half-width.
+pub fn with_guard(rows: [Measurement], guard: Int) -> List<Measurement>? {
+  claim if result is some(tightened) { readings_rise(tightened) }
+  claim has_every_table(result, rows, guard)
+
+  if rows.all(one => one.half_width() < guard) { return none }
+  with_margin(rows, guard)
 }
 
 proof fn dedup_keeps_each_reading(bands: [Measurement]) {

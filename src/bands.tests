@@ -28,3 +28,16 @@ test "a band holds just the outputs that no measurement rules out" (points: List
       == band.highest
   }
 }
+
+test "a margin holds a narrow row to its middle, but a guard has to fit in some row" {
+  given = [measured(0, 0, 2), measured(1, 10, 16)]
+  middles = [measured(0, 1, 1), measured(1, 13, 13)].list()
+  expect with_margin(given, each(3, 4)) == middles
+  expect with_guard(given, 3) == middles and with_guard(given, 4) is none
+}
+
+test "there are no bands if the narrowed rows conflict" {
+  given = [measured(0, 4, 10), measured(1, 0, 6)]
+  expect with_guard(given, 1) == [measured(0, 5, 5), measured(1, 5, 5)].list()
+  expect with_margin(given, 2) is none and with_guard(given, 2) is none
+}

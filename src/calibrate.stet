@@ -5,7 +5,7 @@ import ./centering
 import ./instrument { Entry, Rounding, Table, Value }
 import ./measurements { Measurement }
 import ./rules { has_table, is_good, needs_entries }
-import ./search { Beam }
+import ./search { Beam, Settings }
 
 pub type EntryLimit = Int where it >= 1
 
@@ -69,16 +69,17 @@ pub fn calibrate(
   }
 
   tightened = bands.tighten(measurements)
-  chosen_beam = beam else search.default_beam(tightened.size)
-  first = search.find_chain(tightened, rounding, chosen_beam, tightened.size)
+  settings = Settings { rounding, beam }
+  first = search.find_chain(tightened, settings, tightened.size)
   chain = first.entries else panic("an entry in each band is enough")
-  centered = centering.center(chain, measurements, rounding, chosen_beam, zero)
+  centered = centering.center(chain, measurements, settings, zero)
   var lookup = accept(centered, tightened, measurements, rounding), lower_bound = first.lower_bound
   if beam is none and lower_bound <= max_entries < lookup.entries.size {
     (found, wider) = search.find_chain_wider(tightened, rounding, max_entries)
     lower_bound = max(lower_bound, found.lower_bound)
     if found.entries is some(entries) {
-      roomier = centering.center(entries, measurements, rounding, wider, zero, search.extra_steps)
+      widened = Settings { rounding, beam: wider, max_steps: search.extra_steps }
+      roomier = centering.center(entries, measurements, widened, zero)
       lookup = accept(roomier, tightened, measurements, rounding)
     }
   }
@@ -102,8 +103,6 @@ pub fn adopt(
   claim result.entries.size <= max(entries.size, 1)
 
   tightened = bands.tighten(measurements) catch Conflict(_) { panic("the entries meet them all") }
-  chosen_beam = beam else search.default_beam(tightened.size)
-  centered =
-    centering.center(entries, measurements, rounding, chosen_beam, zero, known_margin: guard)
+  centered = centering.center(entries, measurements, Settings { rounding, beam }, zero, guard)
   accept(centered, tightened, measurements, rounding)
 }

@@ -1,12 +1,13 @@
-import ./instrument { Table }
+import ./instrument { Rounding, Table }
 import ./model
 import ./samples { Steps, measured, walk }
 
 test "no table of the same size has a larger smallest margin" (steps: Steps, rounding: Rounding) {
   given = walk(steps).map(one => measured(one.reading, one.lowest - 2, one.highest + 2))
   tightened = bands.tighten(given) catch bands.Conflict(_) { return }
-  first = search.find_chain(tightened, rounding, 1000, 99).entries else panic("there's room")
-  entries = center(first, given, rounding, 1000)
+  settings = Settings { rounding, beam: 1000 }
+  first = search.find_chain(tightened, settings, 99).entries else panic("there's room")
+  entries = center(first, given, settings)
   expect entries.size == first.size and model.is_good_table(given, entries, rounding)
 
   lookup = Table { entries, rounding }
@@ -21,5 +22,6 @@ test "no table of the same size has a larger smallest margin" (steps: Steps, rou
 test "an exact measurement doesn't keep the others on their edges" {
   given = [measured(0, 0, 0), measured(10, 90, 110)]
   on_edge: List<Entry> = [Entry { reading: 0, output: 0 }, Entry { reading: 10, output: 90 }]
-  expect center(on_edge, given, :down, 4)[1] == Entry { reading: 10, output: 100 }
+  expect center(on_edge, given, Settings { rounding: :down, beam: 4 })[1]
+    == Entry { reading: 10, output: 100 }
 }

@@ -4,6 +4,8 @@
 // can the one from each corner after it. But such a cone may also end in the one long segment that
 // fits, so they're only cut short once they've taken their share of steps.
 
+pub const no_step_limit = Int.max_value()
+
 const min_idle_gap = 64
 const min_idle_steps = 1 << 25
 const min_idle_steps_if_exhaustive = 1 << 28  // Such a search has its certainty to lose.
@@ -22,7 +24,7 @@ pub type Effort {
 }
 
 // A wider beam may idle more, so that one that's wide enough never cuts a cone short.
-pub fn Effort.new(beam: Int, band_count: Size, max_steps: Int = Int.max_value()) -> Effort {
+pub fn Effort.new(beam: Int, band_count: Size, max_steps: Int = no_step_limit) -> Effort {
   Effort { band_count, max_steps, idle_limit: max(i128(beam) * band_count, min_idle_steps) }
 }
 

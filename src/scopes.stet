@@ -4,10 +4,9 @@ import ./bands
 import ./calibrate { Calibration }
 import ./guards { Guarded, Request }
 import ./instrument { Rounding, Value }
-import ./margins { largest_half_width, narrowed_by }
 import ./measurements { Measurement }
 import ./rules { and_zero, is_too_few, needs_entries }
-import ./search { Beam }
+import ./search { Beam, Settings }
 
 // The tables that a statement may be made about.
 pub type Scope = all_tables | zero_held
@@ -79,13 +78,8 @@ fn scope_of(
 ) -> Scope {
   claim if result is :all_tables { is_too_few(measurements, rounding, guard, max_entries) }
 
-  if guard > largest_half_width(measurements) { return :all_tables }
-  tightened = bands.tighten(narrowed_by(measurements, guard)) catch bands.Conflict(_) {
-    return :all_tables
-  }
-
-  chosen_beam = beam else search.default_beam(tightened.size)
-  if search.rules_out(tightened, rounding, chosen_beam, max_entries) {
+  tightened = bands.with_guard(measurements, guard) else return :all_tables
+  if search.rules_out(tightened, Settings { rounding, beam }, max_entries) {
     :all_tables
   } else {
     :zero_held

@@ -5,7 +5,7 @@ part search_proof
 import ./aim
 import ./bands { readings_rise }
 import ./cone { Cone }
-import ./effort { Effort, is_idle }
+import ./effort { Effort, is_idle, no_step_limit }
 import ./instrument { Entry, Rounding, Table, Value, interpolate, is_segment }
 import ./measurements { Measurement }
 import ./rules { is_good, line_meets, needs_entries }
@@ -13,6 +13,9 @@ import ./spans { Pile, Span, SpanSet, spaced_rank }
 
 // The most corners that a round opens a cone at. That's at least both ends of two bands.
 pub type Beam = Int where it >= 4
+
+// How to search. `beam` is none for the default.
+pub data Settings { rounding: Rounding, beam: Beam? = none, max_steps: Int = no_step_limit }
 
 // What a search found, if anything. No chain has fewer entries than `lower_bound`.
 pub data Finding { entries: List<Entry>?, lower_bound: Int, is_sampled: Bool, steps: Int = 0 }
@@ -42,7 +45,7 @@ type Search {
 
 // A search takes about `beam * band_count` steps, so this keeps it to a second or so for all but
 // the largest inputs.
-pub fn default_beam(band_count: Int) -> Beam {
+fn default_beam(band_count: Int) -> Beam {
   require band_count > 0
 
   ((1 << 25) / band_count).clamp(64, 1 << 16)
@@ -54,29 +57,23 @@ pub const extra_steps = 1 << 29
 const widest_extra_beam = 1 << 22
 
 // Finds a short chain, which is the shortest unless a round is thinned or cut short. It gives up
-// once that wouldn't fit in `max_entries`, or after `max_steps`. `bands` has to come from
+// once that wouldn't fit in `max_entries`, or its steps are spent. `bands` has to come from
 // `bands.tighten`, so that each round gets at least one band further.
-pub fn find_chain(
-  bands: [Measurement],
-  rounding: Rounding,
-  beam: Beam,
-  max_entries: Int,
-  max_steps: Int = Int.max_value(),
-) -> Finding {
+pub fn find_chain(bands: [Measurement], settings: Settings, max_entries: Int) -> Finding {
   require bands.size > 0
   proved require readings_rise(bands)
-  claim needs_entries(bands, rounding, result.lower_bound)
+  claim needs_entries(bands, settings.rounding, result.lower_bound)
   claim if result.entries is some(entries) { entries.size <= max(max_entries, 1) }
 
   // The first band holds every good table's first entry, which is where the argument starts.
-  var search = Search(bands, rounding, beam, max_steps)
+  var search = Search(bands, settings)
   proof first_entries_are_reached(search)
 
   // Up to the first round that's thinned or cut short, every chain is tried, and none has reached
   // the end.
   var rounds = List<Round>(), lower_bound = 1, is_exhaustive = true
   while search.reached_now[bands.size - 1].is_empty() {
-    invariant lower_bound >= 1 and needs_entries(bands, rounding, lower_bound)
+    invariant lower_bound >= 1 and needs_entries(bands, settings.rounding, lower_bound)
     invariant if is_exhaustive { search.has_left_every_earlier_corner() }
     invariant if is_exhaustive { search.has_reached_every_entry(lower_bound - 1) }
 
@@ -130,7 +127,8 @@ pub fn find_chain_wider(
   var beam = default_beam(bands.size), steps = 0, lower_bound = 1
   loop {
     beam *= 4
-    found = find_chain(bands, rounding, beam, max_entries, extra_steps - steps)
+    settings = Settings { rounding, beam, max_steps: extra_steps - steps }
+    found = find_chain(bands, settings, max_entries)
     steps += found.steps
     lower_bound = max(lower_bound, found.lower_bound)
     is_settled = found.entries is not none or lower_bound > max_entries
@@ -142,16 +140,16 @@ pub fn find_chain_wider(
 
 // Returns true if it's certain that no chain fits in `max_entries`. It stops at the first round
 // that has to be thinned or cut short, since nothing after that is certain.
-pub fn rules_out(bands: [Measurement], rounding: Rounding, beam: Beam, max_entries: Int) -> Bool {
+pub fn rules_out(bands: [Measurement], settings: Settings, max_entries: Int) -> Bool {
   require bands.size > 0
   proved require readings_rise(bands)
-  claim if result { needs_entries(bands, rounding, max_entries + 1) }
+  claim if result { needs_entries(bands, settings.rounding, max_entries + 1) }
 
-  var search = Search(bands, rounding, beam), lower_bound = 1
+  var search = Search(bands, settings), lower_bound = 1
   proof first_entries_are_reached(search)
   while lower_bound <= max_entries {
-    invariant search.bands == bands and search.rounding == rounding
-    invariant lower_bound >= 1 and needs_entries(bands, rounding, lower_bound)
+    invariant search.bands == bands and search.rounding == settings.rounding
+    invariant lower_bound >= 1 and needs_entries(bands, settings.rounding, lower_bound)
     invariant every output: Value { not search.reached_earlier[bands.size - 1].has(output) }
     invariant search.has_left_every_earlier_corner()
     invariant search.has_reached_every_entry(lower_bound - 1)
@@ -172,21 +170,17 @@ pub fn rules_out(bands: [Measurement], rounding: Rounding, beam: Beam, max_entri
 }
 
 // Starts with every output in the first band.
-fn Search.new(
-  bands: [Measurement],
-  rounding: Rounding,
-  beam: Beam,
-  max_steps: Int = Int.max_value(),
-) -> Search {
+fn Search.new(bands: [Measurement], settings: Settings) -> Search {
+  beam = settings.beam else default_beam(bands.size)
   reached_earlier = List.filled(bands.size, SpanSet())
   reached_now = List.filled(bands.size, Pile())
   var search = Search {
     bands,
-    rounding,
+    rounding: settings.rounding,
     beam,
     reached_earlier,
     reached_now,
-    effort: Effort(beam, bands.size, max_steps),
+    effort: Effort(beam, bands.size, settings.max_steps),
   }
 
   search.reach(0, Span { low: bands[0].lowest, high: bands[0].highest })

@@ -4,7 +4,7 @@ import ./samples { Steps, measured, walk }
 
 // A search with room for an entry in each band, which always finds a chain.
 fn find_any_chain(bands: [Measurement], rounding: Rounding, beam: Beam) -> Finding {
-  find_chain(bands, rounding, beam, bands.size)
+  find_chain(bands, Settings { rounding, beam }, bands.size)
 }
 
 fn Finding.chain(self) -> List<Entry> { @entries else panic("it found a chain") }
@@ -59,12 +59,11 @@ test "a search with a size limit gives up just when no chain fits" (
   given = walk(steps)
   fewest = model.fewest_entries(given, rounding) else return
   bands = tighten(given)
-  expect find_chain(bands, rounding, 1000, fewest).entries
-    == find_any_chain(bands, rounding, 1000).entries
+  full = Settings { rounding, beam: 1000 }
+  expect find_chain(bands, full, fewest).entries == find_any_chain(bands, rounding, 1000).entries
   if fewest > 1 {
-    expect find_chain(bands, rounding, 1000, fewest - 1)
-      is Finding { entries: none, is_sampled: false, .. }
-    expect find_chain(bands, rounding, 1000, fewest - 1).lower_bound == fewest
+    expect find_chain(bands, full, fewest - 1) is Finding { entries: none, is_sampled: false, .. }
+    expect find_chain(bands, full, fewest - 1).lower_bound == fewest
   }
 }
 
@@ -76,7 +75,7 @@ test "a thinned search gives up just when its chain wouldn't fit" (
   bands = tighten(walk(steps)) catch _ { return }
   unlimited = find_any_chain(bands, rounding, beam)
   for size in 1..=bands.size {
-    found = find_chain(bands, rounding, beam, size)
+    found = find_chain(bands, Settings { rounding, beam }, size)
     expect if unlimited.chain().size <= size {
       found.entries == unlimited.entries
     } else {
@@ -96,7 +95,7 @@ test "a search that runs out of steps stops, and what it has found or ruled out 
 ) {
   given = walk(steps)
   fewest = model.fewest_entries(given, rounding) else return
-  found = find_chain(tighten(given), rounding, 1000, 99, max_steps)
+  found = find_chain(tighten(given), Settings { rounding, beam: 1000, max_steps }, 99)
   expect found.lower_bound <= fewest
   if found.entries is some(entries) {
     expect model.is_good_table(given, entries, rounding) and entries.size == fewest
@@ -114,7 +113,7 @@ test "an idle cone is only cut short when it may not idle, and then it says so" 
   var bands = List.filled_by(200, at => measured(at * 10.pow(9) + at * at, at, at))
   bands.push(measured(200 * 10.pow(9) + 200, 200, 200))
   may_idle = each(true, false)
-  var search = Search(bands, :down, 4)
+  var search = Search(bands, Settings { rounding: :down, beam: 4 })
   start = Corner { band: 0, entry: Entry { reading: 0, output: 0 } }
   expect search.open_cone(start, may_idle) == may_idle
   expect search.touched_bands == if may_idle { [0, 1, 200].list() } else { [0, 1].list() }
@@ -128,11 +127,12 @@ test "a size is ruled out just when no chain fits, unless the beam is too narrow
   given = walk(steps)
   fewest = model.fewest_entries(given, rounding) else return
   bands = tighten(given)
+  full = Settings { rounding, beam: 1000 }
   for size in 0..=bands.size {
-    expect rules_out(bands, rounding, 1000, size) == (size < fewest)
-    expect rules_out(bands, rounding, beam, size)
+    expect rules_out(bands, full, size) == (size < fewest)
+    expect rules_out(bands, Settings { rounding, beam }, size)
       == (size < find_any_chain(bands, rounding, beam).lower_bound)
   }
 
-  expect not rules_out(bands, rounding, 1000, Int.max_value())
+  expect not rules_out(bands, full, Int.max_value())
 }

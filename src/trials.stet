@@ -4,10 +4,10 @@ import ./bands
 import ./bends
 import ./calibrate { Calibration, is_acceptable }
 import ./instrument { Entry, Rounding, Table }
-import ./margins { guard_of, halfway_in_bits, largest_half_width, narrowed_by }
+import ./margins { guard_of, halfway_in_bits, largest_half_width }
 import ./measurements { Measurement }
-import ./rules { is_good, is_too_few, is_too_narrow, keeps_guard, needs_entries }
-import ./search { Beam, Finding }
+import ./rules { is_too_few, is_too_narrow, keeps_guard, needs_entries }
+import ./search { Beam, Finding, Settings }
 
 // What was found for a guard. That's none if no table of any size keeps it, so there was no search.
 data Trial { guard: Int, found: Finding? }
@@ -75,27 +75,14 @@ pub fn Trials.new(
   }
 }
 
-// Returns none if no table of any size keeps the guard.
-fn Trials.bands_for(self, guard: Int) -> List<Measurement>? {
-  claim if result is some(tightened) { bands.readings_rise(tightened) }
-  claim every lookup: Table, kept: Int {
-    if kept >= guard and keeps_guard(lookup, @measurements, kept) {
-      result is some(tightened) and is_good(lookup, tightened)
-    }
-  }
-
-  if guard > @largest_guard { return none }
-  bands.tighten(narrowed_by(@measurements, guard)) catch bands.Conflict(_) { return none }
-}
-
 fn Trials.search_with(self, guard: Int, is_wider: Bool) -> Trial {
   claim result.is_true(@measurements, @rounding)
 
-  tightened = @bands_for(guard) else return Trial { guard, found: none }
+  tightened = bands.with_guard(@measurements, guard) else return Trial { guard, found: none }
   found = if is_wider {
     search.find_chain_wider(tightened, @rounding, @room).0
   } else {
-    search.find_chain(tightened, @rounding, @beam else search.default_beam(tightened.size), @room)
+    search.find_chain(tightened, Settings { rounding: @rounding, beam: @beam }, @room)
   }
 
   entries = found.entries.map(chain => bends.drop_needless(chain, tightened, @rounding))
@@ -176,7 +163,7 @@ pub fn Trials.best_for(edit self, guard: Int) -> Offer {
   best = @shortest_for(guard)
 
   // Unless it's the shortest, it may have a corner that only its wider guard forces.
-  tightened = @bands_for(guard) else panic("a table keeps the guard")
+  tightened = bands.with_guard(@measurements, guard) else panic("a table keeps the guard")
   Offer { guard, entries: bends.drop_needless(best.entries, tightened, @rounding) }
 }
 
