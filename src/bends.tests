@@ -1,12 +1,13 @@
 import ./bands
 import ./calibrate { calibrate }
+import ./demands { Demands }
 import ./model
 import ./samples { Steps, measured, walk }
 
 test "each bend's measurements force it" (steps: Steps, rounding: Rounding, is_thinned: Bool) {
   given = walk(steps).reversed()
   beam = if is_thinned { 4 } else { 1000 }
-  lookup = calibrate(given, rounding, 99, beam).lookup catch bands.Conflict(_) { return }
+  lookup = calibrate(Demands(given), rounding, 99, beam).lookup catch bands.Conflict(_) { return }
   entries = lookup.entries
   found = explain(lookup, given)
   expect found.size == max(entries.size - 2, 0)

@@ -8,13 +8,17 @@ test "gives the shortest good table, or the right refusal" (
 ) {
   given = scatter(points) + [measured(3, 0, 9)]
   fewest = model.fewest_entries(given, rounding) else {
-    expect calibrate(given, rounding, 99) fails bands.Conflict { .. }
+    expect calibrate(Demands(given), rounding, 99) fails bands.Conflict { .. }
     return
   }
 
-  expect model.is_good_table(given, calibrate(given, rounding, fewest).lookup.entries, rounding)
+  expect model.is_good_table(
+    given,
+    calibrate(Demands(given), rounding, fewest).lookup.entries,
+    rounding,
+  )
   if fewest > 1 {
-    expect calibrate(given, rounding, fewest - 1) fails TooLong { .. }
+    expect calibrate(Demands(given), rounding, fewest - 1) fails TooLong { .. }
   }
 }
 
@@ -63,7 +67,7 @@ test "a full search does as well as a planted table" (
   digits: Digits,
 ) {
   given = planted(legs, rounding, 10.pow(digits), 1)
-  found = calibrate(given, rounding, legs.size + 1)
+  found = calibrate(Demands(given), rounding, legs.size + 1)
   expect found.lower_bound == found.lookup.entries.size
 }
 
@@ -73,7 +77,7 @@ test "a thinned search of wide tolerances finds a table, and never rules out a p
   digits: Digits,
 ) {
   given = planted(legs, rounding, 10.pow(digits), 10.pow(digits))
-  found = calibrate(given, rounding, given.size, 8)
+  found = calibrate(Demands(given), rounding, given.size, 8)
   entries = found.lookup.entries
   expect found.lower_bound <= min(legs.size + 1, entries.size)
   expect given.all(
@@ -104,5 +108,5 @@ test "a straight table with a step to spare is found, however the tolerances dif
     )
   }
 
-  expect calibrate(given, rounding, 99, 128).lookup.entries.size <= 2
+  expect calibrate(Demands(given), rounding, 99, 128).lookup.entries.size <= 2
 }

@@ -1,7 +1,8 @@
 // The search is content with outputs on the very edge of a tolerance. This looks for a chain that's
 // no longer and has more room to spare, by searching again with the tolerances made narrower.
 import ./bands
-import ./instrument { Entry, Value }
+import ./demands { Demands }
+import ./instrument { Entry }
 import ./margins { halfway_in_bits, largest_half_width }
 import ./measurements { Measurement }
 import ./search { Settings }
@@ -26,23 +27,21 @@ fn merge_repeats(measurements: [Measurement]) -> List<Measurement> {
   merged
 }
 
-// Bisects for the largest margin. Each step is a whole search, so it stops within 1% of that. If
-// there's a `zero`, its row has to be the last. The entries have to have `known_margin` already.
+// Bisects for the largest margin. Each step is a whole search, so it stops within 1% of that.
+// The entries have to have `known_margin` already.
 pub fn center(
   take entries: List<Entry>,
-  measurements: [Measurement],
+  demands: Demands,
   settings: Settings,
-  zero: Value? = none,
   known_margin: Int = 0,
 ) -> List<Entry> {
   claim result.size <= max(old entries.size, 1)
 
-  supplied = if zero is none { measurements } else { measurements[..measurements.size - 1] }
-  merged = merge_repeats(supplied)
+  merged = merge_repeats(demands.measurements)
   largest = largest_half_width(merged)
 
   // Every table has the same margins at the zero, so a small one there mustn't hold back the rest.
-  rows = merged.map(one => if one.reading == zero { zero_row(one.reading) } else { one })
+  rows = merged.map(one => if one.reading == demands.zero { zero_row(one.reading) } else { one })
   var best = entries, achieved = known_margin, ceiling = largest, is_sampled = false, steps = 0
   while ceiling - achieved > achieved / 100 and steps < settings.max_steps {
     // A sampled search may be lucky at any margin, so the first ten halvings are all tried.

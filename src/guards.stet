@@ -1,5 +1,6 @@
 // Chooses the table for a guard that the user asked for.
 import ./calibrate { Calibration, EntryLimit }
+import ./demands { Demands }
 import ./instrument { Rounding, Table, max_value }
 import ./measurements { Measurement }
 import ./rules { can_keep, is_too_few, keeps_guard, needs_entries }
@@ -41,29 +42,29 @@ pub data OutOfReach { guard: Int, widest: Int, is_certain: Bool }
 // A table that keeps `guard`. Each flag is only set if it's certain.
 pub data Guarded { lookup: Table, guard: Int, is_shortest: Bool, is_widest: Bool }
 
-pub spec fn Guarded.is_true(self, measurements: [Measurement], max_entries: Int) -> Bool {
+pub spec fn Guarded.is_true(self, rows: [Measurement], max_entries: Int) -> Bool {
   rounding = @lookup.rounding
-  keeps_guard(@lookup, measurements, @guard)
-    and (not @is_shortest or is_too_few(measurements, rounding, @guard, @lookup.entries.size - 1))
-    and (not @is_widest or is_too_few(measurements, rounding, @guard + 1, max_entries))
+  keeps_guard(@lookup, rows, @guard)
+    and (not @is_shortest or is_too_few(rows, rounding, @guard, @lookup.entries.size - 1))
+    and (not @is_widest or is_too_few(rows, rounding, @guard + 1, max_entries))
 }
 
 pub spec fn OutOfReach.is_true(
   self,
-  measurements: [Measurement],
+  rows: [Measurement],
   rounding: Rounding,
   max_entries: Int,
 ) -> Bool {
   @widest < @guard
     and (any count: Int {
-      count <= max_entries and can_keep(measurements, rounding, @widest, count)
+      count <= max_entries and can_keep(rows, rounding, @widest, count)
     })
-    and (not @is_certain or is_too_few(measurements, rounding, @widest + 1, max_entries))
+    and (not @is_certain or is_too_few(rows, rounding, @widest + 1, max_entries))
 }
 
 fn accept(offer: Offer, trials: Trials, max_entries: EntryLimit) -> Guarded {
-  claim result.is_true(trials.measurements, max_entries)
-  claim can_keep(trials.measurements, trials.rounding, result.guard, offer.entries.size)
+  claim result.is_true(trials.rows, max_entries)
+  claim can_keep(trials.rows, trials.rounding, result.guard, offer.entries.size)
 
   Guarded {
     lookup: trials.checked(offer),
@@ -73,19 +74,19 @@ fn accept(offer: Offer, trials: Trials, max_entries: EntryLimit) -> Guarded {
   }
 }
 
-// `plain` is what `calibrate` gave for the same measurements, size limit and beam.
+// `plain` is what `calibrate` gave for the same demands, size limit and beam.
 pub fn keep(
   request: Request,
   plain: Calibration,
-  measurements: [Measurement],
+  demands: Demands,
   max_entries: EntryLimit,
   beam: Beam?,
 ) -> Guarded {
-  proved require needs_entries(measurements, plain.lookup.rounding, plain.lower_bound)
+  proved require needs_entries(demands.rows, plain.lookup.rounding, plain.lower_bound)
   claim if succeeds {
     result.lookup.rounding == plain.lookup.rounding
       and result.lookup.entries.size <= max_entries
-      and result.is_true(measurements, max_entries)
+      and result.is_true(demands.rows, max_entries)
   }
 
   // The guard that's asked for is the one that's kept, or else the one that's refused.
@@ -93,10 +94,10 @@ pub fn keep(
   claim if fails OutOfReach(refusal) {
     request is :at_least(asked)
       and refusal.guard == asked
-      and refusal.is_true(measurements, plain.lookup.rounding, max_entries)
+      and refusal.is_true(demands.rows, plain.lookup.rounding, max_entries)
   }
 
-  var trials = Trials(plain, measurements, max_entries, beam)
+  var trials = Trials(plain, demands, max_entries, beam)
   :at_least(guard) = request else {
     widest = trials.widen()
     return accept(widest, trials, max_entries)
@@ -106,7 +107,7 @@ pub fn keep(
   if not trials.has_offer(guard) {
     // A sampled search can miss a guard and find a wider one. Starting afresh takes the same steps
     // as `most`, so that nothing that it offers is refused.
-    trials = Trials(plain, measurements, max_entries, beam)
+    trials = Trials(plain, demands, max_entries, beam)
     widest = trials.widen()
     if widest.guard < guard { trials.insist(guard) }
     most = accept(widest, trials, max_entries)

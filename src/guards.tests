@@ -3,7 +3,6 @@ import ./calibrate { calibrate }
 import ./instrument { Rounding }
 import ./model
 import ./samples { Steps, around_zero, measured, walk, wide_walk }
-import ./zero { with_zero }
 
 type NarrowBeam = Int where 4 <= it <= 8
 type Spare = Int where 0 <= it <= 3
@@ -17,13 +16,14 @@ test "a sampled search keeps the plain table's guard, and any up to the widest t
   percent: Percent,
 ) {
   given = wide_walk(steps)
-  plain = calibrate(given, rounding, 99, beam)
+  demands = Demands(given)
+  plain = calibrate(demands, rounding, 99, beam)
   max_entries = plain.lookup.entries.size + spare
-  widest = keep(:most, plain, given, max_entries, beam).guard
+  widest = keep(:most, plain, demands, max_entries, beam).guard
   expect not model.keeps_guard(given, plain.lookup.entries, rounding, widest + 1)
 
   for guard in [widest * percent / 100, max(widest - 1, 0), widest] {
-    kept = keep(:at_least(guard), plain, given, max_entries, beam)
+    kept = keep(:at_least(guard), plain, demands, max_entries, beam)
     entries = kept.lookup.entries
     expect kept.guard == guard and entries.size <= max_entries
     expect model.keeps_guard(given, entries, rounding, guard)
@@ -60,9 +60,9 @@ test "repeats give the table of the one row that they share, as does most if it'
   }
 
   beam = if is_thinned { 8 } else { 1000 }
-  expected = calibrate(with_zero(once, zero), rounding, 99, beam, zero) catch _ { return }
-  demands = with_zero(repeated, zero)
-  plain = calibrate(demands, rounding, 99, beam, zero)
+  expected = calibrate(Demands(once, zero), rounding, 99, beam) catch _ { return }
+  demands = Demands(repeated, zero)
+  plain = calibrate(demands, rounding, 99, beam)
   expect plain == expected
 
   most = keep(:most, plain, demands, 99, beam)
@@ -73,15 +73,17 @@ test "repeats give the table of the one row that they share, as does most if it'
 
 test "a guard that its own search misses is kept by the table that most finds" {
   given = [measured(10, -3, 11), measured(12, 4, 6), measured(22, 7, 17)]
-  plain = calibrate(given, :down, 2, 4)
-  var trials = Trials(plain, given, 2, 4)
+  demands = Demands(given)
+  plain = calibrate(demands, :down, 2, 4)
+  var trials = Trials(plain, demands, 2, 4)
   trials.attempt(4)
   expect not trials.has_offer(4)
-  expect keep(:at_least(4), plain, given, 2, 4).guard == 4
+  expect keep(:at_least(4), plain, demands, 2, 4).guard == 4
 }
 
 test "a corner that only a wider guard forces is dropped" {
   given = [measured(1, 5, 34), measured(2, 15, 33), measured(5, 17, 37), measured(6, 25, 37)]
-  plain = calibrate(given, :down, 3, 4)
-  expect keep(:at_least(7), plain, given, 3, 4).lookup.entries.size == 2
+  demands = Demands(given)
+  plain = calibrate(demands, :down, 3, 4)
+  expect keep(:at_least(7), plain, demands, 3, 4).lookup.entries.size == 2
 }

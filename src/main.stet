@@ -5,6 +5,7 @@ import system
 import ./bands { Conflict }
 import ./bends
 import ./calibrate { EntryLimit, TooLong, calibrate }
+import ./demands { Demands }
 import ./guards
 import ./instrument { Rounding }
 import ./margins
@@ -15,7 +16,7 @@ import ./rules { and_zero, holds_zero, is_good, is_narrowed, keeps_guard }
 import ./scopes
 import ./search { Beam }
 import ./sizes
-import ./zero { WholeNumber, find_zero, is_just_a_row, with_zero }
+import ./zero { WholeNumber, find_zero, is_just_a_row }
 
 const exit_no_table = 1
 const exit_bad_input = 2
@@ -73,10 +74,12 @@ fn main() -> u8 {
     last guards.keep returned kept and identical(shown, kept)
   }
 
-  claim before calibrate(used, rounding, max_entries, _, _) {
+  claim before calibrate(demands, rounding, max_entries, _) {
     last read_measurements returned supplied
       and last find_zero returned zero
-      and used == and_zero(supplied, zero)
+      and demands.measurements == supplied
+      and demands.zero == zero
+      and demands.rows == and_zero(supplied, zero)
       and last cli.read<Options> returned asked
       and rounding == asked.rounding
       and max_entries == asked.max_entries
@@ -198,7 +201,7 @@ fn main() -> u8 {
   }
 
   claim after find_zero(_, _) failed _ { result == exit_bad_input and complain called }
-  claim after calibrate(_, _, _, _, _) failed _ { result == exit_no_table and complain called }
+  claim after calibrate(_, _, _, _) failed _ { result == exit_no_table and complain called }
   claim after guards.keep(_, _, _, _, _) failed _ { result == exit_no_table and complain called }
   claim after read_measurements(_) returned _ { (result == 0) == io.write_stdout returned _ }
 
@@ -206,9 +209,8 @@ fn main() -> u8 {
   given = read_measurements(options.file) catch e { return complain(exit_bad_input, "{e}") }
   zero = find_zero(options.zero, given) catch e { return complain(exit_bad_input, "{e}") }
 
-  // The searches go by these, and the report by the rows as they were given.
-  demands = with_zero(given, zero)
-  found = calibrate(demands, options.rounding, options.max_entries, options.beam, zero) catch e {
+  demands = Demands(given, zero)
+  found = calibrate(demands, options.rounding, options.max_entries, options.beam) catch e {
     return complain(exit_no_table, match e {
       Conflict(conflict) => report.conflict(conflict, zero)
       TooLong(refusal) => report.too_long(refusal, options.max_entries, zero)
@@ -233,7 +235,7 @@ fn main() -> u8 {
 
   var sections: List<Text> = if guarded is some((request, kept)) {
     proof is_just_a_row(kept.lookup, given, zero, kept.guard)
-    scope = scopes.of_guarded(kept, request, given, zero, options.max_entries, options.beam)
+    scope = scopes.of_guarded(kept, request, demands, options.max_entries, options.beam)
     narrowed = margins.narrowed_by(given, kept.guard)
     [
       report.guarded_table_section(kept, request, given, options.max_entries, zero, scope),
@@ -245,9 +247,9 @@ fn main() -> u8 {
       ),
     ]
   } else {
-    plain = sizes.shorter_of(found, comparison, demands, options.beam, zero)
+    plain = sizes.shorter_of(found, comparison, demands, options.beam)
     proof is_just_a_row(plain.lookup, given, zero, 0)
-    scope = scopes.of_plain(plain, given, zero, options.beam)
+    scope = scopes.of_plain(plain, demands, options.beam)
     [
       report.table_section(plain, options.max_entries, zero, scope),
       report.margins_section(margins.tightest(plain.lookup, given, options.margin_count)),

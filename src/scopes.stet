@@ -2,6 +2,7 @@
 // table, the measurements are searched once more without the zero.
 import ./bands
 import ./calibrate { Calibration }
+import ./demands { Demands }
 import ./guards { Guarded, Request }
 import ./instrument { Rounding, Value }
 import ./measurements { Measurement }
@@ -86,46 +87,36 @@ fn scope_of(
   }
 }
 
-pub fn of_plain(
-  found: Calibration,
-  measurements: [Measurement],
-  zero: Value?,
-  beam: Beam?,
-) -> Scope {
-  proved require needs_entries(
-    and_zero(measurements, zero),
-    found.lookup.rounding,
-    found.lower_bound,
-  )
-  claim is_true_of_plain(result, found, measurements, zero)
+pub fn of_plain(found: Calibration, demands: Demands, beam: Beam?) -> Scope {
+  proved require needs_entries(demands.rows, found.lookup.rounding, found.lower_bound)
+  claim is_true_of_plain(result, found, demands.measurements, demands.zero)
 
-  if zero is none { return :all_tables }
-  scope_of(measurements, found.lookup.rounding, 0, found.lower_bound - 1, beam)
+  if demands.zero is none { return :all_tables }
+  scope_of(demands.measurements, found.lookup.rounding, 0, found.lower_bound - 1, beam)
 }
 
 // Only searches for the statements that will rule something out.
 pub fn of_guarded(
   kept: Guarded,
   request: Request,
-  measurements: [Measurement],
-  zero: Value?,
+  demands: Demands,
   max_entries: Int,
   beam: Beam?,
 ) -> Scopes {
-  proved require kept.is_true(and_zero(measurements, zero), max_entries)
-  claim result.are_true(kept, request, measurements, zero, max_entries)
+  proved require kept.is_true(demands.rows, max_entries)
+  claim result.are_true(kept, request, demands.measurements, demands.zero, max_entries)
 
   var scopes = Scopes {}
-  if zero is none { return scopes }
+  if demands.zero is none { return scopes }
 
   rounding = kept.lookup.rounding
   if kept.is_shortest {
     scopes.shorter =
-      scope_of(measurements, rounding, kept.guard, kept.lookup.entries.size - 1, beam)
+      scope_of(demands.measurements, rounding, kept.guard, kept.lookup.entries.size - 1, beam)
   }
 
   if kept.is_widest and request is :most {
-    scopes.wider = scope_of(measurements, rounding, kept.guard + 1, max_entries, beam)
+    scopes.wider = scope_of(demands.measurements, rounding, kept.guard + 1, max_entries, beam)
   }
 
   scopes

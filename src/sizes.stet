@@ -1,7 +1,8 @@
 // The guard that each size of table buys.
 import ./calibrate { Calibration, EntryLimit, adopt }
+import ./demands { Demands }
 import ./guards { Guard }
-import ./instrument { Rounding, Table, Value }
+import ./instrument { Rounding, Table }
 import ./measurements { Measurement }
 import ./rules { can_keep, is_good, keeps_guard, needs_entries }
 import ./search { Beam }
@@ -23,43 +24,42 @@ spec fn is_matched(lookup: Table, guard: Int, choices: [Choice]) -> Bool {
 
 pub spec fn Comparison.is_true(
   self,
-  measurements: [Measurement],
+  rows: [Measurement],
   rounding: Rounding,
   max_entries: Int,
 ) -> Bool {
   (every choice in @choices {
-    choice.entry_count <= max_entries
-      and can_keep(measurements, rounding, choice.guard, choice.entry_count)
+    choice.entry_count <= max_entries and can_keep(rows, rounding, choice.guard, choice.entry_count)
   })
     and every lookup: Table, guard: Guard {
       if @is_certain
           and lookup.rounding == rounding
           and lookup.entries.size <= max_entries
-          and keeps_guard(lookup, measurements, guard) {
+          and keeps_guard(lookup, rows, guard) {
         is_matched(lookup, guard, @choices)
       }
     }
 }
 
 // Works down from the size limit, so that the largest choice takes the same steps as `most`.
-// `plain` is what `calibrate` gave for the same measurements, size limit and beam.
+// `plain` is what `calibrate` gave for the same demands, size limit and beam.
 pub fn compare(
   plain: Calibration,
-  measurements: [Measurement],
+  demands: Demands,
   max_entries: EntryLimit,
   beam: Beam?,
 ) -> Comparison {
-  proved require needs_entries(measurements, plain.lookup.rounding, plain.lower_bound)
-  claim result.is_true(measurements, plain.lookup.rounding, max_entries)
+  proved require needs_entries(demands.rows, plain.lookup.rounding, plain.lower_bound)
+  claim result.is_true(demands.rows, plain.lookup.rounding, max_entries)
   claim every choice in result.choices { result.shortest.entries.size <= choice.entry_count }
 
-  var trials = Trials(plain, measurements, max_entries, beam)
+  var trials = Trials(plain, demands, max_entries, beam)
   var choices = List<Choice>(), is_certain = true
   var shortest = Offer { guard: 0, entries: plain.lookup.entries }
   while trials.has_offer(0) {
     invariant every choice in choices {
       choice.entry_count <= max_entries
-        and can_keep(measurements, trials.rounding, choice.guard, choice.entry_count)
+        and can_keep(demands.rows, trials.rounding, choice.guard, choice.entry_count)
     }
 
     invariant every choice in choices { trials.room < shortest.entries.size <= choice.entry_count }
@@ -69,7 +69,7 @@ pub fn compare(
       if is_certain
           and lookup.rounding == trials.rounding
           and trials.room < lookup.entries.size <= max_entries
-          and keeps_guard(lookup, measurements, guard) {
+          and keeps_guard(lookup, demands.rows, guard) {
         is_matched(lookup, guard, choices)
       }
     }
@@ -93,19 +93,18 @@ pub fn compare(
 pub fn shorter_of(
   plain: Calibration,
   comparison: Comparison?,
-  measurements: [Measurement],
+  demands: Demands,
   beam: Beam?,
-  zero: Value?,
 ) -> Calibration {
   claim result.lower_bound == plain.lower_bound and result.lookup.rounding == plain.lookup.rounding
   claim result.lookup.entries.size <= plain.lookup.entries.size
-  claim if is_good(plain.lookup, measurements) { is_good(result.lookup, measurements) }
+  claim if is_good(plain.lookup, demands.rows) { is_good(result.lookup, demands.rows) }
   claim if comparison is some(found) {
     result.lookup.entries.size <= max(found.shortest.entries.size, 1)
   }
 
   offer = comparison?.shortest else return plain
   if offer.entries.size >= plain.lookup.entries.size { return plain }
-  lookup = adopt(offer.entries, offer.guard, measurements, plain.lookup.rounding, beam, zero)
+  lookup = adopt(offer.entries, offer.guard, demands, plain.lookup.rounding, beam)
   Calibration { ..plain, lookup }
 }

@@ -18,7 +18,8 @@ test "lists the model's sizes, unless it's sampled and says that it's not certai
   fewest = model.fewest_by_guard(given, rounding)
   if fewest.is_empty() { return }
   beam = if is_thinned { 4 } else { 1000 }
-  plain = calibrate(given, rounding, 99, beam)
+  demands = Demands(given)
+  plain = calibrate(demands, rounding, 99, beam)
   max_entries = plain.lookup.entries.size + spare
   var expected = List<Choice>()
   for entry_count in 1..=max_entries {
@@ -26,7 +27,7 @@ test "lists the model's sizes, unless it's sampled and says that it's not certai
     expected.push(Choice { entry_count, guard })
   }
 
-  found = compare(plain, given, max_entries, beam)
+  found = compare(plain, demands, max_entries, beam)
   expect found.choices.all(choice => fewest[choice.guard] <= choice.entry_count)
   expect if found.is_certain { found.choices == expected } else { is_thinned }
 }
@@ -38,23 +39,24 @@ test "sampled choices rise, end with what most finds, and can each be asked for"
   beam: NarrowBeam,
 ) {
   given = wide_walk(steps)
-  plain = calibrate(given, rounding, 99, beam)
+  demands = Demands(given)
+  plain = calibrate(demands, rounding, 99, beam)
   max_entries = plain.lookup.entries.size + spare
-  comparison = compare(plain, given, max_entries, beam)
+  comparison = compare(plain, demands, max_entries, beam)
   choices = comparison.choices
-  shown = shorter_of(plain, comparison, given, beam, none).lookup
+  shown = shorter_of(plain, comparison, demands, beam).lookup
   expect shown.entries.size <= choices[0].entry_count
   expect bends.explain(shown, given).size == max(shown.entries.size - 2, 0)
   expect shown == plain.lookup or choices[0].entry_count < plain.lookup.entries.size
 
-  most = guards.keep(:most, plain, given, max_entries, beam)
+  most = guards.keep(:most, plain, demands, max_entries, beam)
   expect choices.last() == Choice { entry_count: most.lookup.entries.size, guard: most.guard }
   expect choices[0].entry_count <= plain.lookup.entries.size
   for at, choice in choices {
     expect choices[..at].all(
       smaller => smaller.entry_count < choice.entry_count and smaller.guard < choice.guard
     )
-    kept = guards.keep(:at_least(choice.guard), plain, given, max_entries, beam)
+    kept = guards.keep(:at_least(choice.guard), plain, demands, max_entries, beam)
     expect kept.lookup.entries.size <= choice.entry_count
   }
 }

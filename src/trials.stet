@@ -3,6 +3,7 @@
 import ./bands
 import ./bends
 import ./calibrate { Calibration, is_acceptable }
+import ./demands { Demands }
 import ./instrument { Entry, Rounding, Table }
 import ./margins { guard_of, halfway_in_bits, largest_half_width }
 import ./measurements { Measurement }
@@ -16,9 +17,9 @@ data Trial { guard: Int, found: Finding? }
 // happen to keep more, so that asking for it repeats the search and finds them again.
 pub data Offer { guard: Int, entries: List<Entry> }
 
-spec fn Trial.is_true(self, measurements: [Measurement], rounding: Rounding) -> Bool {
+spec fn Trial.is_true(self, rows: [Measurement], rounding: Rounding) -> Bool {
   every count: Int {
-    if @rules_out(count) { is_too_few(measurements, rounding, @guard, count) }
+    if @rules_out(count) { is_too_few(rows, rounding, @guard, count) }
   }
 }
 
@@ -38,7 +39,7 @@ fn Trial.offer(self) -> Offer {
 }
 
 pub type Trials {
-  pub readonly measurements: [Measurement],
+  pub readonly rows: [Measurement],
   pub readonly rounding: Rounding,
   beam: Beam?,
   largest_guard: Int,
@@ -47,18 +48,14 @@ pub type Trials {
   pub readonly room: Int,
   done: List<Trial>,
 }
-  claim every one in @measurements { is_too_narrow(one, @largest_guard + 1) }
-  claim every trial in @done { trial.is_true(@measurements, @rounding) }
+  claim every one in @rows { is_too_narrow(one, @largest_guard + 1) }
+  claim every trial in @done { trial.is_true(@rows, @rounding) }
 
 // Starts from the plain table, so that a sampled search can't end with less than that gives.
-pub fn Trials.new(
-  plain: Calibration,
-  measurements: [Measurement],
-  room: Int,
-  beam: Beam?,
-) -> Trials {
-  proved require needs_entries(measurements, plain.lookup.rounding, plain.lower_bound)
+pub fn Trials.new(plain: Calibration, demands: Demands, room: Int, beam: Beam?) -> Trials {
+  proved require needs_entries(demands.rows, plain.lookup.rounding, plain.lower_bound)
 
+  rows = demands.rows
   found = Finding {
     entries: plain.lookup.entries,
     lower_bound: plain.lower_bound,
@@ -66,19 +63,19 @@ pub fn Trials.new(
   }
 
   Trials {
-    measurements,
+    rows,
     rounding: plain.lookup.rounding,
     beam,
-    largest_guard: largest_half_width(measurements),
+    largest_guard: largest_half_width(rows),
     room,
-    done: [Trial { guard: 0, found }, Trial { guard: guard_of(plain.lookup, measurements), found }],
+    done: [Trial { guard: 0, found }, Trial { guard: guard_of(plain.lookup, rows), found }],
   }
 }
 
 fn Trials.search_with(self, guard: Int, is_wider: Bool) -> Trial {
-  claim result.is_true(@measurements, @rounding)
+  claim result.is_true(@rows, @rounding)
 
-  tightened = bands.with_guard(@measurements, guard) else return Trial { guard, found: none }
+  tightened = bands.with_guard(@rows, guard) else return Trial { guard, found: none }
   found = if is_wider {
     search.find_chain_wider(tightened, @rounding, @room).0
   } else {
@@ -163,25 +160,25 @@ pub fn Trials.best_for(edit self, guard: Int) -> Offer {
   best = @shortest_for(guard)
 
   // Unless it's the shortest, it may have a corner that only its wider guard forces.
-  tightened = bands.with_guard(@measurements, guard) else panic("a table keeps the guard")
+  tightened = bands.with_guard(@rows, guard) else panic("a table keeps the guard")
   Offer { guard, entries: bends.drop_needless(best.entries, tightened, @rounding) }
 }
 
 // Returns true if it's certain that no table of up to `max_entries` keeps the guard.
 pub fn Trials.rule_out(self, guard: Int, max_entries: Int) -> Bool {
-  claim if result { is_too_few(@measurements, @rounding, guard, max_entries) }
+  claim if result { is_too_few(@rows, @rounding, guard, max_entries) }
 
   guard > @largest_guard
     or @done.any(trial => trial.guard <= guard and trial.rules_out(max_entries))
 }
 
-// Every offer passes this before it's given out. It goes by the measurements as they were supplied.
+// Every offer passes this before it's given out. It goes by the rows, and not by the bands.
 pub fn Trials.checked(self, offer: Offer) -> Table {
   claim result.entries == offer.entries and result.rounding == @rounding
-  claim keeps_guard(result, @measurements, offer.guard)
+  claim keeps_guard(result, @rows, offer.guard)
 
   lookup = Table { entries: offer.entries, rounding: @rounding }
-  if not is_acceptable(lookup, @measurements) or guard_of(lookup, @measurements) < offer.guard {
+  if not is_acceptable(lookup, @rows) or guard_of(lookup, @rows) < offer.guard {
     panic("the search proposed a table that doesn't keep its guard")
   }
 

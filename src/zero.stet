@@ -38,13 +38,6 @@ pub fn find_zero(named: WholeNumber?, measurements: [Measurement]) -> Value? {
 
 pub fn zero_row(reading: Value) -> Measurement { Measurement { reading, lowest: 0, highest: 0 } }
 
-// Returns the rows that a table has to meet.
-pub fn with_zero(measurements: [Measurement], zero: Value?) -> List<Measurement> {
-  claim result == and_zero(measurements, zero)
-
-  if zero is some(reading) { measurements + [zero_row(reading)] } else { measurements }
-}
-
 // The extra row shuts out the tables that miss the zero, and changes nothing else.
 pub proof fn is_just_a_row(lookup: Table, measurements: [Measurement], zero: Value?, guard: Int) {
   require if zero is some(reading) { is_measured(reading, measurements) }

@@ -1,5 +1,6 @@
 import ./bands { Conflict }
 import ./calibrate { calibrate }
+import ./demands { Demands }
 import ./instrument { Rounding }
 import ./model
 import ./samples { Steps, around_zero, measured, roomy_walk }
@@ -10,13 +11,13 @@ test "gives the shortest table that holds the zero, with the most room at the ot
   choice: u8,
 ) {
   (given, zero) = around_zero(roomy_walk(steps), choice)
-  demands = with_zero(given, zero)
+  demands = Demands(given, zero)
   fewest = model.fewest_entries(given, rounding, zero) else {
-    expect calibrate(demands, rounding, 99, zero: zero) fails Conflict { .. }
+    expect calibrate(demands, rounding, 99) fails Conflict { .. }
     return
   }
 
-  entries = calibrate(demands, rounding, fewest, zero: zero).lookup.entries
+  entries = calibrate(demands, rounding, fewest).lookup.entries
   expect model.is_good_table(given, entries, rounding)
   expect model.output_at(entries, rounding, zero) == 0
 
@@ -28,6 +29,6 @@ test "gives the shortest table that holds the zero, with the most room at the ot
 }
 
 test "a zero on the edge of its interval doesn't keep the other rows on theirs" {
-  demands = with_zero([measured(0, 0, 8), measured(10, 90, 110)], 0)
-  expect calibrate(demands, :down, 2, zero: 0).lookup.output_at(10) == 100
+  demands = Demands([measured(0, 0, 8), measured(10, 90, 110)], 0)
+  expect calibrate(demands, :down, 2).lookup.output_at(10) == 100
 }
