@@ -71,14 +71,14 @@ pub fn calibrate(
   settings = Settings { rounding, beam }
   first = search.find_chain(tightened, settings, tightened.size)
   chain = first.entries else panic("an entry in each band is enough")
-  centered = centering.center(chain, demands, settings)
+  centered = centering.center(chain, 0, demands, settings)
   var lookup = accept(centered, tightened, demands.rows, rounding), lower_bound = first.lower_bound
   if beam is none and lower_bound <= max_entries < lookup.entries.size {
     (found, wider) = search.find_chain_wider(tightened, rounding, max_entries)
     lower_bound = max(lower_bound, found.lower_bound)
     if found.entries is some(entries) {
       widened = Settings { rounding, beam: wider, max_steps: search.extra_steps }
-      roomier = centering.center(entries, demands, widened)
+      roomier = centering.center(entries, 0, demands, widened)
       lookup = accept(roomier, tightened, demands.rows, rounding)
     }
   }
@@ -101,6 +101,6 @@ pub fn adopt(
   claim result.entries.size <= max(entries.size, 1)
 
   tightened = bands.tighten(demands.rows) catch Conflict(_) { panic("the entries meet them all") }
-  centered = centering.center(entries, demands, Settings { rounding, beam }, guard)
+  centered = centering.center(entries, guard, demands, Settings { rounding, beam })
   accept(centered, tightened, demands.rows, rounding)
 }

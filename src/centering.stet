@@ -1,9 +1,10 @@
 // The search is content with outputs on the very edge of a tolerance. This looks for a chain that's
 // no longer and has more room to spare, by searching again with the tolerances made narrower.
 import ./bands
+import ./bisection { Bracket }
 import ./demands { Demands }
 import ./instrument { Entry }
-import ./margins { halfway_in_bits, largest_half_width }
+import ./margins { largest_half_width }
 import ./measurements { Measurement }
 import ./search { Settings }
 import ./zero { zero_row }
@@ -27,13 +28,13 @@ fn merge_repeats(measurements: [Measurement]) -> List<Measurement> {
   merged
 }
 
-// Bisects for the largest margin. Each step is a whole search, so it stops within 1% of that.
-// The entries have to have `known_margin` already.
+// Bisects for the largest margin, up from the `known_margin` that the entries have already. All of
+// its searches share the steps in `settings`.
 pub fn center(
   take entries: List<Entry>,
+  known_margin: Int,
   demands: Demands,
   settings: Settings,
-  known_margin: Int = 0,
 ) -> List<Entry> {
   claim result.size <= max(old entries.size, 1)
 
@@ -42,29 +43,23 @@ pub fn center(
 
   // Every table has the same margins at the zero, so a small one there mustn't hold back the rest.
   rows = merged.map(one => if one.reading == demands.zero { zero_row(one.reading) } else { one })
-  var best = entries, achieved = known_margin, ceiling = largest, is_sampled = false, steps = 0
-  while ceiling - achieved > achieved / 100 and steps < settings.max_steps {
-    // A sampled search may be lucky at any margin, so the first ten halvings are all tried.
-    margin = if is_sampled and ceiling < largest / 1000 and achieved < ceiling / 4 {
-      halfway_in_bits(achieved, ceiling)
-    } else {
-      achieved + (ceiling - achieved).ceil_div(2)
-    }
-
+  var bracket = Bracket { kept: known_margin, missed: largest + 1, largest, is_sampled: false }
+  var best = entries, remaining = settings
+  while remaining.max_steps > 0 {
+    margin = bracket.next_margin() else break
     tightened = bands.with_margin(rows, margin) else {
-      ceiling = margin - 1
+      bracket.missed = margin
       continue
     }
 
-    remaining = Settings { ..settings, max_steps: settings.max_steps - steps }
     found = search.find_chain(tightened, remaining, best.size)
-    steps += found.steps
-    is_sampled = is_sampled or found.is_sampled
+    remaining.max_steps -= found.steps
+    bracket.is_sampled = bracket.is_sampled or found.is_sampled
     if found.entries is some(chain) {
       best = chain
-      achieved = margin
+      bracket.kept = margin
     } else {
-      ceiling = margin - 1
+      bracket.missed = margin
     }
   }
 

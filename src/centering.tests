@@ -7,7 +7,7 @@ test "no table of the same size has a larger smallest margin" (steps: Steps, rou
   tightened = bands.tighten(given) catch bands.Conflict(_) { return }
   settings = Settings { rounding, beam: 1000 }
   first = search.find_chain(tightened, settings, 99).entries else panic("there's room")
-  entries = center(first, Demands(given), settings)
+  entries = center(first, 0, Demands(given), settings)
   expect entries.size == first.size and model.is_good_table(given, entries, rounding)
 
   lookup = Table { entries, rounding }
@@ -22,6 +22,6 @@ test "no table of the same size has a larger smallest margin" (steps: Steps, rou
 test "an exact measurement doesn't keep the others on their edges" {
   given = [measured(0, 0, 0), measured(10, 90, 110)]
   on_edge: List<Entry> = [Entry { reading: 0, output: 0 }, Entry { reading: 10, output: 90 }]
-  expect center(on_edge, Demands(given), Settings { rounding: :down, beam: 4 })[1]
+  expect center(on_edge, 0, Demands(given), Settings { rounding: :down, beam: 4 })[1]
     == Entry { reading: 10, output: 100 }
 }

@@ -17,14 +17,6 @@ pub fn largest_half_width(measurements: [Measurement]) -> Int {
   measurements.map(one => one.half_width()).max() else panic("there's a measurement")
 }
 
-// Returns a margin to try between two that are far apart. Bisecting down from one very wide row
-// would cost a search for each of its bits.
-pub fn halfway_in_bits(low: Int, high: Int) -> Int {
-  require 0 <= low < high / 4
-
-  (low + 1).isqrt() * high.isqrt()
-}
-
 // Returns the widest guard that the table keeps. A row that's met in its middle keeps any.
 pub fn guard_of(lookup: Table, measurements: [Measurement]) -> Int {
   claim if is_good(lookup, measurements) {

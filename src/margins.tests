@@ -19,9 +19,3 @@ test "a table's guard leaves out the rows that it meets in their middles" {
   expect guard_of(lookup, centered + [measured(4, 37, 99)]) == 3
   expect guard_of(lookup, centered + [measured(1, 10, 12)]) == 0
 }
-
-test "halfway in bits is strictly between, so that a bisection ends" {
-  low = each(0..=40)
-  high = each(4 * low + 4, 4 * low + 7, 10.pow(18))
-  expect low < halfway_in_bits(low, high) < high
-}

@@ -2,10 +2,11 @@
 // is tried by an ordinary search, and this holds what the searches so far have shown.
 import ./bands
 import ./bends
+import ./bisection { Bracket }
 import ./calibrate { Calibration, is_acceptable }
 import ./demands { Demands }
 import ./instrument { Entry, Rounding, Table }
-import ./margins { guard_of, halfway_in_bits, largest_half_width }
+import ./margins { guard_of, largest_half_width }
 import ./measurements { Measurement }
 import ./rules { is_too_few, is_too_narrow, keeps_guard, needs_entries }
 import ./search { Beam, Finding, Settings }
@@ -116,23 +117,20 @@ pub fn Trials.widen(edit self) -> Offer {
   }
 }
 
-// Returns the guard to try above the widest that fits, or none if it's time to stop.
+// Returns the guard to try above the widest that fits, or none if it's time to stop. The largest
+// is tried first, and the bisection starts once a guard has been missed.
 fn Trials.next_guard(self, best: Trial) -> Int? {
   if best.guard == @largest_guard { return none }
   missed = @done.filter(trial => trial.guard > best.guard).min_by(trial => trial.guard)
     else return @largest_guard
 
-  // Sampled searches are the slow ones, and can't promise the last 1% anyway.
-  untried = missed.guard - best.guard - 1
-  allowed = if best.is_sampled() or missed.is_sampled() { best.guard / 100 } else { 0 }
-  if untried <= allowed { return none }
-
-  // A sampled search may be lucky at any guard, so the first six halvings are all tried.
-  if missed.guard <= @largest_guard / 64 and best.guard < missed.guard / 4 {
-    return halfway_in_bits(best.guard, missed.guard)
-  }
-
-  best.guard + untried.ceil_div(2)
+  is_sampled = best.is_sampled() or missed.is_sampled()
+  Bracket {
+    kept: best.guard,
+    missed: missed.guard,
+    largest: @largest_guard,
+    is_sampled,
+  }.next_guard()
 }
 
 // Returns true if a table that fits and keeps the guard has been found.
