@@ -84,8 +84,7 @@ fn worst_miss(ordered: [Measurement], from: Entry, to: Entry, rounding: Rounding
     .min_by(outcome => outcome.margin())
 }
 
-// Leaves out the corners that nothing forces. A thinned search of narrowed tolerances can have
-// some, and so can one that was cut short.
+// Leaves out the corners that nothing forces. A sampled search can have some.
 pub fn drop_needless(entries: [Entry], ordered: [Measurement], rounding: Rounding) -> List<Entry> {
   claim result.size <= entries.size
 

@@ -4,9 +4,9 @@ import ./demands { Demands }
 import ./model
 import ./samples { Steps, measured, walk }
 
-test "each bend's measurements force it" (steps: Steps, rounding: Rounding, is_thinned: Bool) {
+test "each bend's measurements force it" (steps: Steps, rounding: Rounding, is_sampled: Bool) {
   given = walk(steps).reversed()
-  beam = if is_thinned { 4 } else { 1000 }
+  beam = if is_sampled { 4 } else { 1000 }
   lookup = calibrate(Demands(given), rounding, 99, beam).lookup catch bands.Conflict(_) { return }
   entries = lookup.entries
   found = explain(lookup, given)

@@ -71,7 +71,7 @@ test "a full search does as well as a planted table" (
   expect found.lower_bound == found.lookup.entries.size
 }
 
-test "a thinned search of wide tolerances finds a table, and never rules out a planted one" (
+test "a sampled search of wide tolerances finds a table, and never rules out a planted one" (
   legs: Legs,
   rounding: Rounding,
   digits: Digits,

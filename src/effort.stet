@@ -8,7 +8,7 @@ pub const no_step_limit = Int.max_value()
 
 const min_idle_gap = 64
 const min_idle_steps = 1 << 25
-const min_idle_steps_if_exhaustive = 1 << 28  // Such a search has its certainty to lose.
+const min_idle_steps_if_full = 1 << 28  // Such a search has its certainty to lose.
 const hurried_look_ahead = 1024
 
 // What it costs to choose a corner, or to keep and sort one more run of outputs. Counting these
@@ -42,11 +42,11 @@ pub fn is_idle(steps_to_last_end: Int, steps_since: Int) -> Bool {
 pub fn Effort.idle(edit self) { @idle_steps += 1 }
 
 // Returns true if the next cone may go on for as long as it's open.
-pub fn Effort.may_idle(self, is_exhaustive: Bool) -> Bool {
-  @idle_steps < @idle_limit or (is_exhaustive and @idle_steps < min_idle_steps_if_exhaustive)
+pub fn Effort.may_idle(self, is_sampled: Bool) -> Bool {
+  @idle_steps < @idle_limit or (not is_sampled and @idle_steps < min_idle_steps_if_full)
 }
 
 // Returns how many bands to look through in aiming a start, since those cones stay open too.
 pub fn Effort.look_ahead(self) -> Size {
-  if @may_idle(false) { @band_count } else { hurried_look_ahead }
+  if @may_idle(is_sampled: true) { @band_count } else { hurried_look_ahead }
 }

@@ -42,9 +42,9 @@ test "repeats give the table of the one row that they share, as does most if it'
   splits: [Split?; 10],
   rounding: Rounding,
   choice: u8?,
-  is_thinned: Bool,
+  is_sampled: Bool,
 ) {
-  rows = if is_thinned {
+  rows = if is_sampled {
     wide_walk(steps)
   } else {
     walk(steps).map(one => measured(one.reading, 3 * one.lowest - 4, 3 * one.highest + 4))
@@ -59,7 +59,7 @@ test "repeats give the table of the one row that they share, as does most if it'
     repeated.push(measured(one.reading, one.lowest, one.highest + split.above))
   }
 
-  beam = if is_thinned { 8 } else { 1000 }
+  beam = if is_sampled { 8 } else { 1000 }
   expected = calibrate(Demands(once, zero), rounding, 99, beam) catch _ { return }
   demands = Demands(repeated, zero)
   plain = calibrate(demands, rounding, 99, beam)

@@ -162,7 +162,7 @@ test "a loose first tolerance doesn't cost an entry" with scenarios {
   })
 }
 
-test "a thinned search says no more than it knows" with scenarios {
+test "a sampled search says no more than it knows" with scenarios {
   line = header + "0,0,90\n1,110,110\n2,210,210\n"
   with_tool(() => {
     expect run_command("-n 3 -r down --beam 4", input: line).stdout
@@ -187,7 +187,7 @@ test "a beam that's given is never widened to avoid a refusal" with scenarios {
   })
 }
 
-test "a bend that only the thinning caused isn't said to be forced" with scenarios {
+test "a bend that only sampling caused isn't said to be forced" with scenarios {
   line = header + "0,0,900000\n1,1100001,1100001\n2,2100000,2100000\n"
   with_tool(() => {
     expect run_command("-n 3 -r down --beam 4", input: line).stdout.ends_with(
@@ -918,12 +918,12 @@ fn sheet_of(given: [Measurement]) -> Text {
 test "all that's printed with a table agrees with the model" (
   steps: Steps,
   rounding: Rounding,
-  is_thinned: Bool,
+  is_sampled: Bool,
 ) with scenarios {
   once = walk(steps).reversed()
   given = once + [measured(once[0].reading, once[0].lowest - 1, once[0].highest + 2)]
   input = sheet_of(given)
-  arguments = "-n 10 -r {rounding.name}" + if is_thinned { " --beam 4" } else { "" }
+  arguments = "-n 10 -r {rounding.name}" + if is_sampled { " --beam 4" } else { "" }
   with_tool(() => {
     run = run_command(arguments, input: input)
     fewest = model.fewest_entries(given, rounding) else {
@@ -946,7 +946,7 @@ test "all that's printed with a table agrees with the model" (
     if is_shortest {
       expect entries.size == fewest
     } else {
-      expect is_thinned and numbers_in(verdict)[0] <= min(fewest, entries.size - 1)
+      expect is_sampled and numbers_in(verdict)[0] <= min(fewest, entries.size - 1)
     }
 
     expect_margins(margins_text, given, entries, rounding)
@@ -963,7 +963,7 @@ fn expect_guarded(
   fewest: [Int],
   max_entries: Int,
   is_most: Bool,
-  is_thinned: Bool,
+  is_sampled: Bool,
 ) -> (List<Entry>, Int) {
   [table_text, margins_text, bends_text] =
     output.split_text("\n\n").list() else panic("there are three sections")
@@ -974,9 +974,9 @@ fn expect_guarded(
   expect size <= max_entries and model.is_good_table(given, entries, rounding)
   expect model.keeps_guard(given, entries, rounding, guard)
 
-  // Only a thinned search may have doubts.
-  is_shortest = not (is_thinned and table_text.contains("A shorter"))
-  is_widest = not (is_thinned and table_text.contains("A wider"))
+  // Only a sampled search may have doubts.
+  is_shortest = not (is_sampled and table_text.contains("A shorter"))
+  is_widest = not (is_sampled and table_text.contains("A wider"))
   var statements = List<Text>()
   if is_shortest {
     expect size == fewest[guard]
@@ -1017,12 +1017,12 @@ test "all that's printed with a guard agrees with the model" (
   steps: Steps,
   rounding: Rounding,
   max_entries: Room,
-  is_thinned: Bool,
+  is_sampled: Bool,
 ) with scenarios {
   given = roomy_walk(steps)
   fewest = model.fewest_by_guard(given, rounding)
   input = sheet_of(given)
-  arguments = "-n {max_entries} -r {rounding.name}" + if is_thinned { " --beam 4" } else { "" }
+  arguments = "-n {max_entries} -r {rounding.name}" + if is_sampled { " --beam 4" } else { "" }
   with_tool(() => {
     plain = run_command(arguments, input: input)
     most = run_command("{arguments} --guard most", input: input)
@@ -1033,7 +1033,7 @@ test "all that's printed with a guard agrees with the model" (
 
     expect most.exit_code == 0 and most.stderr == ""
     (_, widest) =
-      expect_guarded(most.stdout, given, rounding, fewest, max_entries, true, is_thinned)
+      expect_guarded(most.stdout, given, rounding, fewest, max_entries, true, is_sampled)
     for guard in 0..=fewest.size {
       run = run_command("{arguments} --guard {guard}", input: input)
       if guard > widest and run.exit_code != 0 {
@@ -1050,9 +1050,9 @@ test "all that's printed with a guard agrees with the model" (
 
       expect run.exit_code == 0 and run.stderr == ""
       (entries, printed) =
-        expect_guarded(run.stdout, given, rounding, fewest, max_entries, false, is_thinned)
+        expect_guarded(run.stdout, given, rounding, fewest, max_entries, false, is_sampled)
       expect printed == guard
-      if not is_thinned {
+      if not is_sampled {
         widest_in_size =
           fewest.find_last_where(count => count <= entries.size) else panic("it fits")
         expect model.keeps_guard(given, entries, rounding, widest_in_size)
@@ -1073,7 +1073,7 @@ fn expect_held(
   fewest: Fewest,
   max_entries: Int,
   request: guards.Request?,
-  is_thinned: Bool,
+  is_sampled: Bool,
 ) -> (List<Entry>, Int) {
   [table_text, margins_text, bends_text, ..] =
     output.split_text("\n\n").list() else panic("there are three sections")
@@ -1086,7 +1086,7 @@ fn expect_held(
   expect model.keeps_guard(given, entries, rounding, guard)
   expect model.output_at(entries, rounding, fewest.zero) == 0
 
-  // A full search makes the strongest statement that's true. A thinned one makes a true one.
+  // A full search makes the strongest statement that's true. A sampled one makes a true one.
   is_shortest = size == fewest.overall[guard]
   is_shortest_held = size == fewest.held[guard]
   bound = numbers_in(verdict).first() else size
@@ -1106,8 +1106,8 @@ fn expect_held(
     ]
   }
 
-  expect is_thinned or is_shortest_held
-  expect_one_of(verdict, about_shorter, is_thinned)
+  expect is_sampled or is_shortest_held
+  expect_one_of(verdict, about_shorter, is_sampled)
 
   var rest = lines[3 + size..]
   if request is some(:most) {
@@ -1118,8 +1118,8 @@ fn expect_held(
       (is_widest_held, "No table that fits holds the zero and keeps a wider guard."),
       (true, "A wider guard may fit."),
     ]
-    expect is_thinned or is_widest_held
-    expect_one_of(rest[0], about_wider, is_thinned)
+    expect is_sampled or is_widest_held
+    expect_one_of(rest[0], about_wider, is_sampled)
     rest = rest[1..]
   }
 
@@ -1146,9 +1146,9 @@ fn expect_held(
 }
 
 // Each statement comes with whether it's true, and the strongest is first.
-fn expect_one_of(line: Str, statements: [(Bool, Text)], is_thinned: Bool) {
+fn expect_one_of(line: Str, statements: [(Bool, Text)], is_sampled: Bool) {
   truths = statements.filter(pair => pair.0).map(pair => pair.1)
-  expect if is_thinned { truths.any(truth => truth == line) } else { truths[0] == line }
+  expect if is_sampled { truths.any(truth => truth == line) } else { truths[0] == line }
 }
 
 test "all that's printed with a zero agrees with the model" (
@@ -1156,13 +1156,13 @@ test "all that's printed with a zero agrees with the model" (
   rounding: Rounding,
   max_entries: Room,
   choice: u8,
-  is_thinned: Bool,
+  is_sampled: Bool,
 ) with scenarios {
   (given, zero) = around_zero(roomy_walk(steps), choice)
   held = model.fewest_by_guard(given, rounding, zero)
   fewest = Fewest { zero, overall: model.fewest_by_guard(given, rounding), held }
   input = sheet_of(given)
-  beam = if is_thinned { " --beam 4" } else { "" }
+  beam = if is_sampled { " --beam 4" } else { "" }
   arguments = "-n {max_entries} -r {rounding.name} --zero {zero}{beam}"
   with_tool(() => {
     plain = run_command(arguments, input: input)
@@ -1171,12 +1171,12 @@ test "all that's printed with a zero agrees with the model" (
       expect plain.exit_code == 1 and plain.stdout == "" and most == plain
       expect plain.stderr.starts_with("caltable: no table with zero at reading {zero} ")
       expect held.all(count => count > max_entries) or plain.stderr.contains("may do better")
-      expect is_thinned or not plain.stderr.contains("may do better")
+      expect is_sampled or not plain.stderr.contains("may do better")
       return
     }
 
-    _ = expect_held(plain.stdout, given, rounding, fewest, max_entries, none, is_thinned)
-    (_, widest) = expect_held(most.stdout, given, rounding, fewest, max_entries, :most, is_thinned)
+    _ = expect_held(plain.stdout, given, rounding, fewest, max_entries, none, is_sampled)
+    (_, widest) = expect_held(most.stdout, given, rounding, fewest, max_entries, :most, is_sampled)
 
     (_, some(sizes_text)) = most.stdout.cut_text("  entries  guard\n") else panic("it lists sizes")
     rows = sizes_text.lines().map(numbers_in).filter(row => not row.is_empty())
@@ -1186,18 +1186,18 @@ test "all that's printed with a zero agrees with the model" (
         size => held.find_last_where(count => count == size).map(guard => [size, guard].list())
       )
     expect rows.all(row => held[row[1]] <= row[0])
-    expect if sizes_text.contains("may do better") { is_thinned } else { rows == best }
+    expect if sizes_text.contains("may do better") { is_sampled } else { rows == best }
 
     for guard in 0..=widest {
       run = run_command("{arguments} --guard {guard}", input: input)
       (entries, printed) =
-        expect_held(run.stdout, given, rounding, fewest, max_entries, :at_least(guard), is_thinned)
+        expect_held(run.stdout, given, rounding, fewest, max_entries, :at_least(guard), is_sampled)
       widest_in_size = held.find_last_where(count => count <= entries.size) else panic("it fits")
       expect printed == guard
-      expect is_thinned or model.keeps_guard(given, entries, rounding, widest_in_size)
+      expect is_sampled or model.keeps_guard(given, entries, rounding, widest_in_size)
     }
 
-    if not is_thinned {
+    if not is_sampled {
       expect run_command("{arguments} --guard {widest + 1}", input: input) == refusal(
         1,
         "no table with zero at reading {zero} that fits keeps a guard of {widest + 1}: the widest is {widest}",

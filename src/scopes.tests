@@ -1,7 +1,7 @@
 import ./model
 import ./samples { Steps, roomy_walk }
 
-test "speaks of all tables just when the model rules them out, unless the search is thinned" (
+test "speaks of all tables just when the model rules them out, unless the search is sampled" (
   steps: Steps,
   rounding: Rounding,
 ) {

@@ -1,5 +1,9 @@
 // A breadth-first search for a short chain. Each round adds one segment: it opens a cone at each
 // corner that the round before was the first to reach, and collects the corners where those end.
+//
+// A search is *full* for as long as it takes every segment from every corner. It's *sampled* from
+// the first time that it leaves any out: when a round has more corners than the beam, a cone is cut
+// short, or the steps run out within a round. It rules nothing more out after that.
 part search_proof
 
 import ./aim
@@ -56,7 +60,7 @@ fn default_beam(band_count: Int) -> Beam {
 pub const extra_steps = 1 << 29
 const widest_extra_beam = 1 << 22
 
-// Finds a short chain, which is the shortest unless a round is thinned or cut short. It gives up
+// Finds a short chain, which is the shortest unless the search is sampled. It gives up
 // once that wouldn't fit in `max_entries`, or its steps are spent. `bands` has to come from
 // `bands.tighten`, so that each round gets at least one band further.
 pub fn find_chain(bands: [Measurement], settings: Settings, max_entries: Int) -> Finding {
@@ -69,35 +73,29 @@ pub fn find_chain(bands: [Measurement], settings: Settings, max_entries: Int) ->
   var search = Search(bands, settings)
   proof first_entries_are_reached(search)
 
-  // Up to the first round that's thinned or cut short, every chain is tried, and none has reached
-  // the end.
-  var rounds = List<Round>(), lower_bound = 1, is_exhaustive = true
+  // Until the search is sampled, every chain is tried, and none has reached the end.
+  var rounds = List<Round>(), lower_bound = 1, is_sampled = false
   while search.reached_now[bands.size - 1].is_empty() {
     invariant lower_bound >= 1 and needs_entries(bands, settings.rounding, lower_bound)
-    invariant if is_exhaustive { search.has_left_every_earlier_corner() }
-    invariant if is_exhaustive { search.has_reached_every_entry(lower_bound - 1) }
+    invariant if not is_sampled { search.has_left_every_earlier_corner() }
+    invariant if not is_sampled { search.has_reached_every_entry(lower_bound - 1) }
 
-    if is_exhaustive {
+    if not is_sampled {
       proof no_table_has_ended(search, lower_bound)
       lower_bound += 1
     }
 
     // Another round would make a chain of `rounds.size + 2` entries.
     if rounds.size + 2 > max_entries or search.effort.is_spent() {
-      return Finding {
-        entries: none,
-        lower_bound,
-        is_sampled: not is_exhaustive,
-        steps: search.effort.steps,
-      }
+      return Finding { entries: none, lower_bound, is_sampled, steps: search.effort.steps }
     }
 
     spec before = search
     frontier = search.end_round()
     if frontier.is_empty() { panic("a tightened band always leads on to the next") }
     round = Round { frontier, look_ahead: search.effort.look_ahead() }
-    is_exhaustive = search.go_on_from(round, is_exhaustive)
-    if is_exhaustive {
+    is_sampled = search.go_on_from(round, is_sampled)
+    if not is_sampled {
       proof next_entries_are_reached(before, search, lower_bound - 2)
     }
 
@@ -108,7 +106,7 @@ pub fn find_chain(bands: [Measurement], settings: Settings, max_entries: Int) ->
   Finding {
     entries: search.trace_back(rounds, end),
     lower_bound,
-    is_sampled: not is_exhaustive,
+    is_sampled,
     steps: search.effort.steps,
   }
 }
@@ -138,8 +136,8 @@ pub fn find_chain_wider(
   }
 }
 
-// Returns true if it's certain that no chain fits in `max_entries`. It stops at the first round
-// that has to be thinned or cut short, since nothing after that is certain.
+// Returns true if it's certain that no chain fits in `max_entries`. It stops as soon as the search
+// is sampled, since nothing after that is certain.
 pub fn rules_out(bands: [Measurement], settings: Settings, max_entries: Int) -> Bool {
   require bands.size > 0
   proved require readings_rise(bands)
@@ -161,7 +159,7 @@ pub fn rules_out(bands: [Measurement], settings: Settings, max_entries: Int) -> 
     spec before = search
     frontier = search.end_round()
     if not search.fits_beam(frontier) { return false }
-    if not search.go_on_from(Round { frontier, look_ahead: bands.size }, true) { return false }
+    if search.go_on_from(Round { frontier, look_ahead: bands.size }, false) { return false }
     proof next_entries_are_reached(before, search, lower_bound - 1)
     lower_bound += 1
   }
@@ -234,30 +232,30 @@ fn Search.fits_beam(self, frontier: [Arrivals]) -> Bool {
   frontier.sum(arrivals => i128(arrivals.outputs.size())) <= @beam
 }
 
-// Returns true if the search is still exhaustive, which takes every segment from every corner.
-fn Search.go_on_from(edit self, round: Round, was_exhaustive: Bool) -> Bool {
+// Opens a cone at each of the round's starts. Returns true if the search is sampled by then.
+fn Search.go_on_from(edit self, round: Round, was_sampled: Bool) -> Bool {
   proved require readings_rise(@bands)
   claim @extends(old self)
-  claim if result {
-    was_exhaustive and every band in 0..@bands.size, output: Value {
+  claim if not result {
+    not was_sampled and every band in 0..@bands.size, output: Value {
       if has_arrived(round.frontier, band, output) { @has_left(@entry_at(band, output)) }
     }
   }
 
   starts = @starts(round.frontier, round.look_ahead)
   @effort.store(starts.size)
-  var is_exhaustive = was_exhaustive and @fits_beam(round.frontier)
+  var is_sampled = was_sampled or not @fits_beam(round.frontier)
   for at, start in starts {
-    invariant if is_exhaustive { was_exhaustive and (old self).fits_beam(round.frontier) }
-    invariant if is_exhaustive {
+    invariant if not is_sampled { not was_sampled and (old self).fits_beam(round.frontier) }
+    invariant if not is_sampled {
       every done in starts[..at] { @has_left(done.entry) }
     }
 
-    if @effort.is_spent() { return false }
-    if not @open_cone(start, @effort.may_idle(is_exhaustive)) { is_exhaustive = false }
+    if @effort.is_spent() { return true }
+    if not @open_cone(start, @effort.may_idle(is_sampled)) { is_sampled = true }
   }
 
-  is_exhaustive
+  is_sampled
 }
 
 // Returns the corners to go on from. If there are too many, it spreads the beam over the bands and

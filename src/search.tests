@@ -67,7 +67,7 @@ test "a search with a size limit gives up just when no chain fits" (
   }
 }
 
-test "a thinned search gives up just when its chain wouldn't fit" (
+test "a sampled search gives up just when its chain wouldn't fit" (
   steps: Steps,
   rounding: Rounding,
   beam: NarrowBeam,

@@ -1,7 +1,8 @@
-// Why the search's lower bound is true. Until a round is thinned, the search has left each corner
-// that it reached in an earlier round by every segment that meets the bands. So it has reached each
-// good table's first entry to begin with, and that table's next entry after each round. While it
-// hasn't reached the last band, no good table can have ended.
+// Why the search's lower bound is true. Until it's sampled, whether by its beam, a cone that's cut
+// short or its step limit, the search has left each corner that it reached in an earlier round by
+// every segment that meets the bands. So it has reached each good table's first entry to begin
+// with, and that table's next entry after each round. While it hasn't reached the last band, no
+// good table can have ended.
 part of search
 
 spec fn Search.entry_at(self, band: Int, output: Value) -> Entry {

@@ -12,12 +12,12 @@ test "lists the model's sizes, unless it's sampled and says that it's not certai
   steps: Steps,
   rounding: Rounding,
   spare: Spare,
-  is_thinned: Bool,
+  is_sampled: Bool,
 ) {
   given = roomy_walk(steps)
   fewest = model.fewest_by_guard(given, rounding)
   if fewest.is_empty() { return }
-  beam = if is_thinned { 4 } else { 1000 }
+  beam = if is_sampled { 4 } else { 1000 }
   demands = Demands(given)
   plain = calibrate(demands, rounding, 99, beam)
   max_entries = plain.lookup.entries.size + spare
@@ -29,7 +29,7 @@ test "lists the model's sizes, unless it's sampled and says that it's not certai
 
   found = compare(plain, demands, max_entries, beam)
   expect found.choices.all(choice => fewest[choice.guard] <= choice.entry_count)
-  expect if found.is_certain { found.choices == expected } else { is_thinned }
+  expect if found.is_certain { found.choices == expected } else { is_sampled }
 }
 
 test "sampled choices rise, end with what most finds, and can each be asked for" (
