@@ -26,6 +26,9 @@ pub data Finding { entries: List<Entry>?, lower_bound: Int, is_sampled: Bool, st
 
 pub fn Finding.rules_out(self, max_entries: Int) -> Bool { @lower_bound > max_entries }
 
+// What a search is for. If that's only the lower bound, it stops as soon as it would be sampled.
+type Goal = chain | lower_bound
+
 // A whole-number output in the band with this index.
 data Corner { band: Size, entry: Entry }
 
@@ -69,46 +72,16 @@ pub fn find_chain(bands: [Measurement], settings: Settings, max_entries: Int) ->
   claim needs_entries(bands, settings.rounding, result.lower_bound)
   claim if result.entries is some(entries) { entries.size <= max(max_entries, 1) }
 
-  // The first band holds every good table's first entry, which is where the argument starts.
-  var search = Search(bands, settings)
-  proof first_entries_are_reached(search)
+  run_rounds(bands, settings, max_entries, :chain)
+}
 
-  // Until the search is sampled, every chain is tried, and none has reached the end.
-  var rounds = List<Round>(), lower_bound = 1, is_sampled = false
-  while search.reached_now[bands.size - 1].is_empty() {
-    invariant lower_bound >= 1 and needs_entries(bands, settings.rounding, lower_bound)
-    invariant if not is_sampled { search.has_left_every_earlier_corner() }
-    invariant if not is_sampled { search.has_reached_every_entry(lower_bound - 1) }
+// Returns true if it's certain that no chain fits in `max_entries`.
+pub fn rules_out(bands: [Measurement], settings: Settings, max_entries: Int) -> Bool {
+  require bands.size > 0
+  proved require readings_rise(bands)
+  claim if result { needs_entries(bands, settings.rounding, max_entries + 1) }
 
-    if not is_sampled {
-      proof no_table_has_ended(search, lower_bound)
-      lower_bound += 1
-    }
-
-    // Another round would make a chain of `rounds.size + 2` entries.
-    if rounds.size + 2 > max_entries or search.effort.is_spent() {
-      return Finding { entries: none, lower_bound, is_sampled, steps: search.effort.steps }
-    }
-
-    spec before = search
-    frontier = search.end_round()
-    if frontier.is_empty() { panic("a tightened band always leads on to the next") }
-    round = Round { frontier, look_ahead: search.effort.look_ahead() }
-    is_sampled = search.go_on_from(round, is_sampled)
-    if not is_sampled {
-      proof next_entries_are_reached(before, search, lower_bound - 2)
-    }
-
-    rounds.push(round)
-  }
-
-  end = search.reached_now[bands.size - 1].take_set().spans[0].low
-  Finding {
-    entries: search.trace_back(rounds, end),
-    lower_bound,
-    is_sampled,
-    steps: search.effort.steps,
-  }
+  run_rounds(bands, settings, max_entries, :lower_bound).rules_out(max_entries)
 }
 
 // Widens the default beam until a chain fits, the size is ruled out or `extra_steps` are spent.
@@ -136,35 +109,47 @@ pub fn find_chain_wider(
   }
 }
 
-// Returns true if it's certain that no chain fits in `max_entries`. It stops as soon as the search
-// is sampled, since nothing after that is certain.
-pub fn rules_out(bands: [Measurement], settings: Settings, max_entries: Int) -> Bool {
+fn run_rounds(bands: [Measurement], settings: Settings, max_entries: Int, goal: Goal) -> Finding {
   require bands.size > 0
   proved require readings_rise(bands)
-  claim if result { needs_entries(bands, settings.rounding, max_entries + 1) }
+  claim needs_entries(bands, settings.rounding, result.lower_bound)
+  claim if result.entries is some(entries) { entries.size <= max(max_entries, 1) }
 
-  var search = Search(bands, settings), lower_bound = 1
+  // The first band holds every good table's first entry, which is where the argument starts.
+  var search = Search(bands, settings)
   proof first_entries_are_reached(search)
-  while lower_bound <= max_entries {
-    invariant search.bands == bands and search.rounding == settings.rounding
-    invariant lower_bound >= 1 and needs_entries(bands, settings.rounding, lower_bound)
-    invariant every output: Value { not search.reached_earlier[bands.size - 1].has(output) }
-    invariant search.has_left_every_earlier_corner()
-    invariant search.has_reached_every_entry(lower_bound - 1)
 
-    if not search.reached_now[bands.size - 1].is_empty() { return false }
-    proof no_table_has_ended(search, lower_bound)
-    if lower_bound == max_entries { break }
+  // Until the search is sampled, every chain is tried, and none has reached the end.
+  var rounds = List<Round>(), lower_bound = 1, is_sampled = false
+  while not search.has_ended() {
+    invariant lower_bound >= 1 and needs_entries(bands, settings.rounding, lower_bound)
+    invariant if not is_sampled { search.has_left_every_earlier_corner() }
+    invariant if not is_sampled { search.has_reached_every_entry(lower_bound - 1) }
+
+    if not is_sampled {
+      proof no_table_has_ended(search, lower_bound)
+      lower_bound += 1
+    }
+
+    // Another round would make a chain of `rounds.size + 2` entries.
+    if rounds.size + 2 > max_entries or search.effort.is_spent() { break }
 
     spec before = search
     frontier = search.end_round()
-    if not search.fits_beam(frontier) { return false }
-    if search.go_on_from(Round { frontier, look_ahead: bands.size }, false) { return false }
-    proof next_entries_are_reached(before, search, lower_bound - 1)
-    lower_bound += 1
+    if frontier.is_empty() { panic("a tightened band always leads on to the next") }
+    if goal is :lower_bound and not search.fits_beam(frontier) { break }
+    round = Round { frontier, look_ahead: search.effort.look_ahead() }
+    is_sampled = search.go_on_from(round, is_sampled)
+    if not is_sampled {
+      proof next_entries_are_reached(before, search, lower_bound - 2)
+    }
+
+    if goal is :lower_bound and is_sampled { break }
+    rounds.push(round)
   }
 
-  true
+  entries = if goal is :chain and search.has_ended() { search.trace_back(rounds) } else { none }
+  Finding { entries, lower_bound, is_sampled, steps: search.effort.steps }
 }
 
 // Starts with every output in the first band.
@@ -184,6 +169,8 @@ fn Search.new(bands: [Measurement], settings: Settings) -> Search {
   search.reach(0, Span { low: bands[0].lowest, high: bands[0].highest })
   search
 }
+
+fn Search.has_ended(self) -> Bool { not @reached_now[@bands.size - 1].is_empty() }
 
 fn Search.reach(edit self, band: Size, outputs: Span) {
   claim @extends(old self)
@@ -335,8 +322,9 @@ fn Search.open_cone(edit self, start: Corner, may_idle: Bool) -> Bool {
 }
 
 // Finds each corner's predecessor again. Storing them would split the runs into single outputs.
-fn Search.trace_back(self, rounds: [Round], last_output: Value) -> List<Entry> {
+fn Search.trace_back(edit self, rounds: [Round]) -> List<Entry> {
   last = @bands.size - 1
+  last_output = @reached_now[last].take_set().spans[0].low
   end = Entry { reading: @bands[last].reading, output: last_output }
   var corner = Corner { band: last, entry: end }, entries: List<Entry> = [end]
   for round in reverse rounds {
