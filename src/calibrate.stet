@@ -3,10 +3,11 @@ import ./bands { Conflict }
 import ./bends
 import ./centering
 import ./demands { Demands }
+import ./effort { Beam }
 import ./instrument { Entry, Rounding, Table }
 import ./measurements { Measurement }
 import ./rules { has_table, is_good, needs_entries }
-import ./search { Beam, Settings }
+import ./search { Settings }
 
 pub type EntryLimit = Int where it >= 1
 
@@ -77,7 +78,7 @@ pub fn calibrate(
     (found, wider) = search.find_chain_wider(tightened, rounding, max_entries)
     lower_bound = max(lower_bound, found.lower_bound)
     if found.entries is some(entries) {
-      widened = Settings { rounding, beam: wider, max_steps: search.extra_steps }
+      widened = Settings { rounding, beam: wider, max_steps: effort.extra_steps }
       roomier = centering.center(entries, 0, demands, widened)
       lookup = accept(roomier, tightened, demands.rows, rounding)
     }

@@ -1,11 +1,27 @@
-// Limits a search's time. A step is one cone passing through one band.
-//
-// On a nearly straight sensor, a thin cone can stay open to the last band and end nowhere, and so
-// can the one from each corner after it. But such a cone may also end in the one long segment that
-// fits, so they're only cut short once they've taken their share of steps.
+// All of the limits on a search's time: its beam, its steps, and how long its cones may idle. A
+// step is one cone passing through one band.
+
+// The most corners that a round opens a cone at. That's at least both ends of two bands.
+pub type Beam = Int where it >= 4
+
+// A search takes about `beam * band_count` steps, so this keeps it to a second or so for all but
+// the largest inputs.
+pub fn default_beam(band_count: Int) -> Beam {
+  require band_count > 0
+
+  ((1 << 25) / band_count).clamp(64, 1 << 16)
+}
 
 pub const no_step_limit = Int.max_value()
 
+// What wider beams may spend to avoid a refusal. The steps take five to ten seconds, and a round's
+// corners take 200 MB at the widest.
+pub const extra_steps = 1 << 29
+pub const widest_extra_beam = 1 << 22
+
+// On a nearly straight sensor, a thin cone can stay open to the last band and end nowhere, and so
+// can the one from each corner after it. But such a cone may also end in the one long segment that
+// fits, so they're only cut short once they've taken their share of steps.
 const min_idle_gap = 64
 const min_idle_steps = 1 << 25
 const min_idle_steps_if_full = 1 << 28  // Such a search has its certainty to lose.

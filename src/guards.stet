@@ -1,10 +1,10 @@
 // Chooses the table for a guard that the user asked for.
 import ./calibrate { Calibration, EntryLimit }
 import ./demands { Demands }
+import ./effort { Beam }
 import ./instrument { Rounding, Table, max_value }
 import ./measurements { Measurement }
 import ./rules { can_keep, is_too_few, keeps_guard, needs_entries }
-import ./search { Beam }
 import ./trials { Offer, Trials }
 
 // No half-width is above `max_value`.

@@ -6,6 +6,7 @@ import ./bands { Conflict }
 import ./bends
 import ./calibrate { EntryLimit, TooLong, calibrate }
 import ./demands { Demands }
+import ./effort { Beam }
 import ./guards
 import ./instrument { Rounding }
 import ./margins
@@ -14,7 +15,6 @@ import ./promises
 import ./report
 import ./rules { and_zero, holds_zero, is_good, is_narrowed, keeps_guard }
 import ./scopes
-import ./search { Beam }
 import ./sizes
 import ./zero { WholeNumber, find_zero, is_just_a_row }
 

@@ -3,11 +3,12 @@
 import ./bands
 import ./calibrate { Calibration }
 import ./demands { Demands }
+import ./effort { Beam }
 import ./guards { Guarded, Request }
 import ./instrument { Rounding, Value }
 import ./measurements { Measurement }
 import ./rules { and_zero, is_too_few, needs_entries }
-import ./search { Beam, Settings }
+import ./search { Settings }
 
 // The tables that a statement may be made about.
 pub type Scope = all_tables | zero_held

@@ -9,14 +9,13 @@ part search_proof
 import ./aim
 import ./bands { readings_rise }
 import ./cone { Cone }
-import ./effort { Effort, is_idle, no_step_limit }
+import ./effort {
+  Beam, Effort, default_beam, extra_steps, is_idle, no_step_limit, widest_extra_beam,
+}
 import ./instrument { Entry, Rounding, Table, Value, interpolate, is_segment }
 import ./measurements { Measurement }
 import ./rules { is_good, line_meets, needs_entries }
 import ./spans { Pile, Span, SpanSet, spaced_rank }
-
-// The most corners that a round opens a cone at. That's at least both ends of two bands.
-pub type Beam = Int where it >= 4
 
 // How to search. `beam` is none for the default.
 pub data Settings { rounding: Rounding, beam: Beam? = none, max_steps: Int = no_step_limit }
@@ -49,19 +48,6 @@ type Search {
 }
   claim @reached_earlier.size == @bands.size and @reached_now.size == @bands.size
   claim every band, pile in @reached_now { pile.is_empty() or @touched_bands.has(band) }
-
-// A search takes about `beam * band_count` steps, so this keeps it to a second or so for all but
-// the largest inputs.
-fn default_beam(band_count: Int) -> Beam {
-  require band_count > 0
-
-  ((1 << 25) / band_count).clamp(64, 1 << 16)
-}
-
-// What wider beams may spend to avoid a refusal. The steps take five to ten seconds, and a round's
-// corners take 200 MB at the widest.
-pub const extra_steps = 1 << 29
-const widest_extra_beam = 1 << 22
 
 // Finds a short chain, which is the shortest unless the search is sampled. It gives up
 // once that wouldn't fit in `max_entries`, or its steps are spent. `bands` has to come from

@@ -103,8 +103,13 @@ test "a search that runs out of steps stops, and what it has found or ruled out 
     expect found.steps >= max_steps
   }
 
-  // It may finish choosing a round's corners, which number at most 40 here.
-  expect found.steps <= max_steps + 32 * 40 + 33 * 10
+  // The limit is only looked at before each round and each cone, so the search may finish choosing
+  // a round's corners, or following one cone. A walk has up to 10 bands of up to 4 outputs. A cone
+  // takes one step through each band, and may store a run of outputs there.
+  (band_count, outputs_per_band, cost_to_store) = (10, 4, 32)
+  steps_to_choose_corners = band_count * outputs_per_band * cost_to_store
+  steps_of_one_cone = band_count * (1 + cost_to_store)
+  expect found.steps <= max_steps + steps_to_choose_corners + steps_of_one_cone
 }
 
 test "an idle cone is only cut short when it may not idle, and then it says so" {

@@ -1,11 +1,11 @@
 // The guard that each size of table buys.
 import ./calibrate { Calibration, EntryLimit, adopt }
 import ./demands { Demands }
+import ./effort { Beam }
 import ./guards { Guard }
 import ./instrument { Rounding, Table }
 import ./measurements { Measurement }
 import ./rules { can_keep, is_good, keeps_guard, needs_entries }
-import ./search { Beam }
 import ./trials { Offer, Trials }
 
 // A table with this many entries keeps this guard.

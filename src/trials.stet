@@ -5,11 +5,12 @@ import ./bends
 import ./bisection { Bracket }
 import ./calibrate { Calibration, is_acceptable }
 import ./demands { Demands }
+import ./effort { Beam }
 import ./instrument { Entry, Rounding, Table }
 import ./margins { guard_of, largest_half_width }
 import ./measurements { Measurement }
 import ./rules { is_too_few, is_too_narrow, keeps_guard, needs_entries }
-import ./search { Beam, Finding, Settings }
+import ./search { Finding, Settings }
 
 // What was found for a guard. That's none if no table of any size keeps it, so there was no search.
 data Trial { guard: Int, found: Finding? }
