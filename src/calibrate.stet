@@ -1,6 +1,5 @@
 // The search proposes a chain. This module decides whether it may be given out.
 import ./bands { Conflict }
-import ./bends
 import ./centering
 import ./demands { Demands }
 import ./effort { Beam }
@@ -28,18 +27,15 @@ pub fn is_acceptable(lookup: Table, rows: [Measurement]) -> Bool {
   })
 }
 
-// Makes a table of the corners that are needed. The check goes by the rows themselves, and not by
-// the search's bands.
-fn accept(
-  entries: [Entry],
-  tightened: [Measurement],
-  rows: [Measurement],
-  rounding: Rounding,
-) -> Table {
-  claim result.rounding == rounding and is_good(result, rows)
+// Makes a plain table of a chain that has `known_margin` already, by giving it room to spare and
+// checking it. The check goes by the rows themselves, and not by the search's bands.
+pub fn finish(chain: [Entry], known_margin: Int, demands: Demands, settings: Settings) -> Table {
+  claim result.rounding == settings.rounding and is_good(result, demands.rows)
+  claim result.entries.size <= max(chain.size, 1)
 
-  lookup = Table { entries: bends.drop_needless(entries, tightened, rounding), rounding }
-  if not is_acceptable(lookup, rows) { panic("the search proposed a bad table") }
+  entries = centering.center(chain, known_margin, demands, settings)
+  lookup = Table { entries, rounding: settings.rounding }
+  if not is_acceptable(lookup, demands.rows) { panic("the search proposed a bad table") }
   lookup
 }
 
@@ -72,15 +68,13 @@ pub fn calibrate(
   settings = Settings { rounding, beam }
   first = search.find_chain(tightened, settings, tightened.size)
   chain = first.entries else panic("an entry in each band is enough")
-  centered = centering.center(chain, 0, demands, settings)
-  var lookup = accept(centered, tightened, demands.rows, rounding), lower_bound = first.lower_bound
+  var lookup = finish(chain, 0, demands, settings), lower_bound = first.lower_bound
   if beam is none and lower_bound <= max_entries < lookup.entries.size {
     (found, wider) = search.find_chain_wider(tightened, rounding, max_entries)
     lower_bound = max(lower_bound, found.lower_bound)
     if found.entries is some(entries) {
       widened = Settings { rounding, beam: wider, max_steps: effort.extra_steps }
-      roomier = centering.center(entries, 0, demands, widened)
-      lookup = accept(roomier, tightened, demands.rows, rounding)
+      lookup = finish(entries, 0, demands, widened)
     }
   }
 
@@ -88,20 +82,4 @@ pub fn calibrate(
   entry_count = lookup.entries.size
   if entry_count > max_entries { fail TooLong { entry_count, lower_bound } }
   Calibration { lookup, lower_bound }
-}
-
-// Makes a plain table of entries that were found for a guard.
-pub fn adopt(
-  entries: [Entry],
-  guard: Int,
-  demands: Demands,
-  rounding: Rounding,
-  beam: Beam?,
-) -> Table {
-  claim result.rounding == rounding and is_good(result, demands.rows)
-  claim result.entries.size <= max(entries.size, 1)
-
-  tightened = bands.tighten(demands.rows) catch Conflict(_) { panic("the entries meet them all") }
-  centered = centering.center(entries, guard, demands, Settings { rounding, beam })
-  accept(centered, tightened, demands.rows, rounding)
 }

@@ -1,6 +1,7 @@
 import ./instrument { Entry }
 import ./model
 import ./samples { Scattered, measured, scatter }
+import ./bends
 
 test "gives the shortest good table, or the right refusal" (
   points: List<Scattered>,

@@ -1,6 +1,7 @@
 // The search is content with outputs on the very edge of a tolerance. This looks for a chain that's
 // no longer and has more room to spare, by searching again with the tolerances made narrower.
 import ./bands
+import ./bends
 import ./bisection { Bracket }
 import ./demands { Demands }
 import ./instrument { Entry }
@@ -29,7 +30,7 @@ fn merge_repeats(measurements: [Measurement]) -> List<Measurement> {
 }
 
 // Bisects for the largest margin, up from the `known_margin` that the entries have already. All of
-// its searches share the steps in `settings`.
+// its searches share the steps in `settings`. The result has no needless corner.
 pub fn center(
   take entries: List<Entry>,
   known_margin: Int,
@@ -63,5 +64,5 @@ pub fn center(
     }
   }
 
-  best
+  bends.drop_needless(best, rows, settings.rounding)
 }

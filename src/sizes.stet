@@ -1,11 +1,12 @@
 // The guard that each size of table buys.
-import ./calibrate { Calibration, EntryLimit, adopt }
+import ./calibrate { Calibration, EntryLimit, finish }
 import ./demands { Demands }
 import ./effort { Beam }
 import ./guards { Guard }
 import ./instrument { Rounding, Table }
 import ./measurements { Measurement }
 import ./rules { can_keep, is_good, keeps_guard, needs_entries }
+import ./search { Settings }
 import ./trials { Offer, Trials }
 
 // A table with this many entries keeps this guard.
@@ -105,6 +106,6 @@ pub fn shorter_of(
 
   offer = comparison?.shortest else return plain
   if offer.entries.size >= plain.lookup.entries.size { return plain }
-  lookup = adopt(offer.entries, offer.guard, demands, plain.lookup.rounding, beam)
-  Calibration { ..plain, lookup }
+  settings = Settings { rounding: plain.lookup.rounding, beam }
+  Calibration { ..plain, lookup: finish(offer.entries, offer.guard, demands, settings) }
 }
