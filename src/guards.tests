@@ -2,10 +2,8 @@ import ./bends
 import ./calibrate { calibrate }
 import ./instrument { Rounding }
 import ./model
-import ./samples { Steps, around_zero, measured, walk, wide_walk }
+import ./samples { NarrowBeam, Spare, Steps, around_zero, measured, walk, wide_walk }
 
-type NarrowBeam = Int where 4 <= it <= 8
-type Spare = Int where 0 <= it <= 3
 type Percent = Int where 0 <= it <= 100
 
 test "a sampled search keeps the plain table's guard, and any up to the widest that it finds" (

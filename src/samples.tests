@@ -1,10 +1,16 @@
-// Measurements for the other tests.
+// Measurements and options for the other tests.
 import ./instrument { Value }
 import ./measurements { Measurement }
 
 pub fn measured(reading: Value, lowest: Value, highest: Value) -> Measurement {
   Measurement { reading, lowest, highest }
 }
+
+// A beam that's narrow enough to sample even these small inputs.
+pub type NarrowBeam = Int where 4 <= it <= 8
+
+// How many more entries there's room for than the plain table takes.
+pub type Spare = Int where 0 <= it <= 6
 
 type Small = Int where 0 <= it <= 6
 type Width = Int where 0 <= it <= 3

@@ -1,6 +1,6 @@
 import ./bands { tighten }
 import ./model
-import ./samples { Steps, measured, walk }
+import ./samples { NarrowBeam, Steps, measured, walk }
 
 // A search with room for an entry in each band, which always finds a chain.
 fn find_any_chain(bands: [Measurement], rounding: Rounding, beam: Beam) -> Finding {
@@ -20,8 +20,6 @@ test "finds a good table with the fewest entries" (steps: Steps, rounding: Round
   expect model.is_good_table(given, found.chain(), rounding)
   expect found.chain().size == fewest and found.lower_bound == fewest
 }
-
-type NarrowBeam = Int where 4 <= it <= 8
 
 test "a narrow beam still finds a good table, and its lower bound is true" (
   steps: Steps,

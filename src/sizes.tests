@@ -3,10 +3,7 @@ import ./calibrate { calibrate }
 import ./guards
 import ./instrument { Rounding }
 import ./model
-import ./samples { Steps, roomy_walk, wide_walk }
-
-type Spare = Int where 0 <= it <= 6
-type NarrowBeam = Int where 4 <= it <= 8
+import ./samples { NarrowBeam, Spare, Steps, roomy_walk, wide_walk }
 
 test "lists the model's sizes, unless it's sampled and says that it's not certain" (
   steps: Steps,

@@ -1,8 +1,6 @@
 import ./calibrate { calibrate }
 import ./model
-import ./samples { Steps, measured, roomy_walk }
-
-type Spare = Int where 0 <= it <= 3
+import ./samples { Spare, Steps, measured, roomy_walk }
 
 test "finds the widest guard that fits, and rules out just what the model does" (
   steps: Steps,
