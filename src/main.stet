@@ -2,50 +2,24 @@
 import cli
 import io
 import system
+import ./answer { answer }
 import ./bands { Conflict }
 import ./bends
-import ./calibrate { EntryLimit, TooLong, calibrate }
+import ./calibrate { TooLong, calibrate }
 import ./demands { Demands }
-import ./effort { Beam }
-import ./guards
-import ./instrument { Rounding }
+import ./guards { OutOfReach }
 import ./margins
 import ./measurements { Measurement }
+import ./options { Options }
 import ./promises
 import ./report
 import ./rules { and_zero, holds_zero, is_good, is_narrowed, keeps_guard }
-import ./scopes
 import ./sizes
-import ./zero { WholeNumber, find_zero, is_just_a_row }
+import ./zero { find_zero }
 
 const exit_no_table = 1
 const exit_bad_input = 2
 const exit_output_lost = 3
-
-type MarginCount = Int where it >= 1
-
-// Prints a short lookup table whose output is inside every measured tolerance, and never falls.
-data Options {
-  // CSV with the columns reading, lowest and highest (default: standard input)
-  file: cli.FileOrDash?,
-  max_entries: EntryLimit,  // how many entries the instrument has room for
-  rounding: Rounding,  // how the instrument rounds between entries
-  margin_count: MarginCount = 5,  // how many of the tightest margins to show
-  beam: Beam?,  // the most corners to try for each entry (default: by the number of readings)
-  guard: guards.Request?,  // keep a margin of G at every row, or the widest that fits if G is most
-  sizes: Bool,  // list the widest guard that each size of table buys
-  zero: WholeNumber?,  // give exactly 0 at R, the reading of the empty pan
-}
-
-Options is cli.Cli {
-  file as "FILE",
-  max_entries as "-n --max-entries N",
-  rounding as "-r --rounding",
-  margin_count as "--margins N",
-  beam as "--beam N",
-  guard as "--guard G",
-  zero as "--zero R"
-}
 
 type NotText {}
 
@@ -63,11 +37,19 @@ fn complain(exit_code: u8, message: Str) -> u8 {
 }
 
 fn main() -> u8 {
-  // The only table that's shown is one that `sizes.shorter_of` chose once `calibrate` had accepted
-  // the file's own measurements, or with a guard, one that `guards.keep` did.
+  // Nothing is written unless a plain run would have succeeded. The later claims don't cover this,
+  // since they only say what `calibrate` is given and what follows if it fails.
   claim before io.write_stdout(_) { calibrate returned _ }
+
+  // The only table that's shown is the one from `calibrate`, or with --sizes from `shorter_of`, or
+  // with a guard from `guards.keep`.
   claim before report.table_section(shown, _, _, _) {
-    last sizes.shorter_of returned accepted and identical(shown, accepted)
+    last cli.read<Options> returned asked
+      and if asked.sizes {
+        last answer.shorter_of returned accepted and identical(shown, accepted)
+      } else {
+        last calibrate returned accepted and identical(shown, accepted)
+      }
   }
 
   claim before report.guarded_table_section(shown, _, _, _, _, _) {
@@ -112,7 +94,7 @@ fn main() -> u8 {
             text, kept.lookup, kept.guard, request, asked.max_entries, supplied, zero,
           )
       } else {
-        last sizes.shorter_of returned accepted
+        last report.table_section(accepted, _, _, _) returned _
           and accepted.lookup.rounding == asked.rounding
           and accepted.lookup.entries.size <= asked.max_entries
           and is_good(accepted.lookup, supplied)
@@ -151,7 +133,7 @@ fn main() -> u8 {
       and last read_measurements returned supplied
       and used == supplied
       and if asked.guard is none {
-        last sizes.shorter_of returned accepted and lookup == accepted.lookup
+        last report.table_section(accepted, _, _, _) returned _ and lookup == accepted.lookup
       } else {
         last guards.keep returned kept and lookup == kept.lookup
       }
@@ -163,7 +145,9 @@ fn main() -> u8 {
       and held == zero
       and last read_measurements returned supplied
       and if asked.guard is none {
-        last sizes.shorter_of returned accepted and lookup == accepted.lookup and used == supplied
+        last report.table_section(accepted, _, _, _) returned _
+          and lookup == accepted.lookup
+          and used == supplied
       } else {
         last guards.keep returned kept
           and lookup == kept.lookup
@@ -209,59 +193,14 @@ fn main() -> u8 {
   given = read_measurements(options.file) catch e { return complain(exit_bad_input, "{e}") }
   zero = find_zero(options.zero, given) catch e { return complain(exit_bad_input, "{e}") }
 
-  demands = Demands(given, zero)
-  found = calibrate(demands, options.rounding, options.max_entries, options.beam) catch e {
+  output = answer(Demands(given, zero), options) catch e {
     return complain(exit_no_table, match e {
       Conflict(conflict) => report.conflict(conflict, zero)
       TooLong(refusal) => report.too_long(refusal, options.max_entries, zero)
+      OutOfReach(refusal) => report.out_of_reach(refusal, zero)
     })
   }
 
-  guarded: (guards.Request, guards.Guarded)? = if options.guard is some(request) {
-    kept = guards.keep(request, found, demands, options.max_entries, options.beam) catch e {
-      return complain(exit_no_table, report.out_of_reach(e, zero))
-    }
-
-    (request, kept)
-  } else {
-    none
-  }
-
-  comparison = if options.sizes {
-    sizes.compare(found, demands, options.max_entries, options.beam)
-  } else {
-    none
-  }
-
-  var sections: List<Text> = if guarded is some((request, kept)) {
-    proof is_just_a_row(kept.lookup, given, zero, kept.guard)
-    scope = scopes.of_guarded(kept, request, demands, options.max_entries, options.beam)
-    narrowed = margins.narrowed_by(given, kept.guard)
-    [
-      report.guarded_table_section(kept, request, given, options.max_entries, zero, scope),
-      report.margins_section(margins.tightest(kept.lookup, given, options.margin_count)),
-      report.guarded_bends_section(
-        bends.explain(kept.lookup, narrowed, zero),
-        kept.is_shortest,
-        scope.shorter,
-      ),
-    ]
-  } else {
-    plain = sizes.shorter_of(found, comparison, demands, options.beam)
-    proof is_just_a_row(plain.lookup, given, zero, 0)
-    scope = scopes.of_plain(plain, demands, options.beam)
-    [
-      report.table_section(plain, options.max_entries, zero, scope),
-      report.margins_section(margins.tightest(plain.lookup, given, options.margin_count)),
-      report.bends_section(bends.explain(plain.lookup, given, zero), plain.is_shortest(), scope),
-    ]
-  }
-
-  spec table_text = sections[0]
-  if comparison is some(offered) { sections.push(report.sizes_section(offered)) }
-
-  output = sections.join("\n")
-  prove table_text.bytes.is_prefix_of(output.bytes)
   io.write_stdout(output) catch e {
     return complain(exit_output_lost, "the output is incomplete: {e}")
   }

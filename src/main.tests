@@ -1,6 +1,6 @@
 // These tests run the real main on a simulated machine.
 import server/scenarios { CommandResult, run_command }
-import ./instrument { Entry }
+import ./instrument { Entry, Rounding }
 import ./model
 import ./samples { Steps, around_zero, measured, roomy_walk, walk }
 

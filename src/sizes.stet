@@ -1,12 +1,11 @@
 // The guard that each size of table buys.
-import ./calibrate { Calibration, EntryLimit, finish }
+import ./calibrate { Calibration, EntryLimit }
 import ./demands { Demands }
 import ./effort { Beam }
 import ./guards { Guard }
 import ./instrument { Rounding, Table }
 import ./measurements { Measurement }
-import ./rules { can_keep, is_good, keeps_guard, needs_entries }
-import ./search { Settings }
+import ./rules { can_keep, keeps_guard, needs_entries }
 import ./trials { Offer, Trials }
 
 // A table with this many entries keeps this guard.
@@ -87,25 +86,4 @@ pub fn compare(
     is_certain: is_certain and trials.rule_out(0, trials.room),
     shortest,
   }
-}
-
-// A sampled search for a guard can come upon a shorter table than the plain one did. Returns the
-// table to print above the comparison, if there is one.
-pub fn shorter_of(
-  plain: Calibration,
-  comparison: Comparison?,
-  demands: Demands,
-  beam: Beam?,
-) -> Calibration {
-  claim result.lower_bound == plain.lower_bound and result.lookup.rounding == plain.lookup.rounding
-  claim result.lookup.entries.size <= plain.lookup.entries.size
-  claim if is_good(plain.lookup, demands.rows) { is_good(result.lookup, demands.rows) }
-  claim if comparison is some(found) {
-    result.lookup.entries.size <= max(found.shortest.entries.size, 1)
-  }
-
-  offer = comparison?.shortest else return plain
-  if offer.entries.size >= plain.lookup.entries.size { return plain }
-  settings = Settings { rounding: plain.lookup.rounding, beam }
-  Calibration { ..plain, lookup: finish(offer.entries, offer.guard, demands, settings) }
 }

@@ -1,4 +1,3 @@
-import ./bends
 import ./calibrate { calibrate }
 import ./guards
 import ./instrument { Rounding }
@@ -39,13 +38,7 @@ test "sampled choices rise, end with what most finds, and can each be asked for"
   demands = Demands(given)
   plain = calibrate(demands, rounding, 99, beam)
   max_entries = plain.lookup.entries.size + spare
-  comparison = compare(plain, demands, max_entries, beam)
-  choices = comparison.choices
-  shown = shorter_of(plain, comparison, demands, beam).lookup
-  expect shown.entries.size <= choices[0].entry_count
-  expect bends.explain(shown, given).size == max(shown.entries.size - 2, 0)
-  expect shown == plain.lookup or choices[0].entry_count < plain.lookup.entries.size
-
+  choices = compare(plain, demands, max_entries, beam).choices
   most = guards.keep(:most, plain, demands, max_entries, beam)
   expect choices.last() == Choice { entry_count: most.lookup.entries.size, guard: most.guard }
   expect choices[0].entry_count <= plain.lookup.entries.size
