@@ -6,6 +6,12 @@ pub fn measured(reading: Value, lowest: Value, highest: Value) -> Measurement {
   Measurement { reading, lowest, highest }
 }
 
+pub const header = "reading,lowest,highest\n"
+
+pub fn sheet_of(given: [Measurement]) -> Text {
+  header + given.map(one => "{one.reading},{one.lowest},{one.highest}\n").join("")
+}
+
 // A beam that's narrow enough to sample even these small inputs.
 pub type NarrowBeam = Int where 4 <= it <= 8
 
