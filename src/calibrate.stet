@@ -13,7 +13,7 @@ pub type EntryLimit = Int where it >= 1
 // The shortest table that was found has more entries than the instrument has room for.
 pub data TooLong { entry_count: Int, lower_bound: Int }
 
-// No table that meets the measurements has fewer than `lower_bound` entries.
+// No table that meets the demands has fewer than `lower_bound` entries.
 pub data Calibration { lookup: Table, lower_bound: Int }
 
 pub fn Calibration.is_shortest(self) -> Bool { @lower_bound >= @lookup.entries.size }

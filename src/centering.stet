@@ -39,11 +39,14 @@ pub fn center(
 ) -> List<Entry> {
   claim result.size <= max(old entries.size, 1)
 
-  merged = merge_repeats(demands.measurements)
-  largest = largest_half_width(merged)
+  var rows = merge_repeats(demands.measurements)
+  largest = largest_half_width(rows)
 
   // Every table has the same margins at the zero, so a small one there mustn't hold back the rest.
-  rows = merged.map(one => if one.reading == demands.zero { zero_row(one.reading) } else { one })
+  if edit rows.first_where(one => one.reading == demands.zero) is some(empty_pan) {
+    empty_pan = zero_row(empty_pan.reading)
+  }
+
   var bracket = Bracket { kept: known_margin, missed: largest + 1, largest, is_sampled: false }
   var best = entries, remaining = settings
   while remaining.max_steps > 0 {

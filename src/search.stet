@@ -49,9 +49,9 @@ type Search {
   claim @reached_earlier.size == @bands.size and @reached_now.size == @bands.size
   claim every band, pile in @reached_now { pile.is_empty() or @touched_bands.has(band) }
 
-// Finds a short chain, which is the shortest unless the search is sampled. It gives up
-// once that wouldn't fit in `max_entries`, or its steps are spent. `bands` has to come from
-// `bands.tighten`, so that each round gets at least one band further.
+// Finds a short chain, which is the shortest unless the search is sampled. It gives up once that
+// wouldn't fit in `max_entries`, or its steps are spent. `bands` has to come from `bands.tighten`,
+// so that each round gets at least one band further.
 pub fn find_chain(bands: [Measurement], settings: Settings, max_entries: Int) -> Finding {
   require bands.size > 0
   proved require readings_rise(bands)
