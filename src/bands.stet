@@ -57,6 +57,7 @@ pub fn tighten(measurements: [Measurement]) -> List<Measurement> {
     if later.lowest > ordered[most_demanding].lowest { most_demanding = at }
     earlier = ordered[most_demanding]
     if earlier.lowest > later.highest {
+      // The output would have to fall between the two.
       proof no_table_meets_a_conflict(earlier, later)
       fail Conflict { earlier, later }
     }
@@ -128,6 +129,7 @@ proof fn no_table_is_lost(measurements: [Measurement], bands: [Measurement]) {
         (one.reading > band.reading or one.lowest <= lookup.output_at(band.reading))
           and (one.reading < band.reading or lookup.output_at(band.reading) <= one.highest)
       } by {
+        // Earlier rows bound the output from below, and later ones from above.
         if one.reading <= band.reading { output_never_falls(lookup, one.reading, band.reading) }
         if one.reading >= band.reading { output_never_falls(lookup, band.reading, one.reading) }
       }

@@ -109,6 +109,8 @@ fn run_rounds(bands: [Measurement], settings: Settings, max_entries: Int, goal: 
   var rounds = List<Round>(), lower_bound = 1, is_sampled = false
   while not search.has_ended() {
     invariant lower_bound >= 1 and needs_entries(bands, settings.rounding, lower_bound)
+
+    // These two carry the argument in search_proof.stet from one round to the next.
     invariant if not is_sampled { search.has_left_every_earlier_corner() }
     invariant if not is_sampled { search.has_reached_every_entry(lower_bound - 1) }
 
