@@ -67,8 +67,8 @@ The table is the shortest that was found, even if there's room for more entries.
 `down`, `nearest` or `up`, and `--help` lists all the options.
 
 A *margin* is the distance from the balance's output to the nearer end of your interval, and
-`--margins N` shows the N tightest. Of the tables of that size, the program seeks the one with the
-most room to spare, which is the widest smallest margin.
+`--margins N` shows the N tightest. Among the shortest tables, the program seeks the one with the most
+room to spare, which means that its smallest margin is as large as it can be.
 
 Each bend is explained in one of two ways:
 - "Any segment through" names three measurements that no straight segment can meet, so *every* table
@@ -152,9 +152,10 @@ that you give is never widened.
   for a real note of two lines, and for LF, CR, VT, FF, U+0085, U+2028 and U+2029.
 
 **The instrument and its table**
-- Between the entries (x0, y0) and (x1, y1), the instrument is taken to give `y0 + round((y1 - y0) *
-  (x - x0) / (x1 - x0))`, with an exact product and one rounding. One that rounds a negative output
-  toward zero, rounds halves to even or stores a rounded slope isn't modeled.
+- Between the entries (x0, y0) and (x1, y1), the instrument is taken to give
+  `y0 + round((y1 - y0) * (x - x0) / (x1 - x0))`, with an exact product and one rounding. One that
+  rounds a negative output toward zero, rounds halves to even or stores a rounded slope isn't
+  modeled.
 - Entries are only put at your readings, and always at the first and the last. A table with entries
   between them might be shorter, and "these tolerances need N" doesn't count those. So before you
   widen a tolerance, consider measuring another reading near a bend.
