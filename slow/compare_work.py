@@ -26,15 +26,28 @@ SHEETS = {
     "balance": sheet_of(((40_000 * at, 1_100_000 * at + 3 * at**2) for at in range(200)), 2000),
     "wide": sheet_of(((1000 * at, 10**8 * at + 10**6 * at**2) for at in range(40)), 3_000_000),
     "million": sheet_of(((16 * at, 2 * at + 3 * (at**2 // (2 * 10**10))) for at in range(10**6)), 4),
+    "tight": sheet_of(((1000 * at, 40 * at + at**2 // 20_000) for at in range(3000)), 5),
+    "nearly straight": sheet_of(((20_000 * at - at * (50_000 - at) // 10**5, at) for at in range(50_001)), 0),
+    "stairs": sheet_of(((at, 23 * (at // 3)) for at in range(100_000)), 2),
 }
 
 # Each run has a sheet, its options and its exit code.
 RUNS = [
+    # Sampled searches, for a table, its room to spare, the sizes and a guard.
     ("balance", "-n 16 -r nearest", 0),
     ("balance", "-n 16 -r nearest --sizes", 0),
     ("wide", "-n 16 -r down", 0),
     ("wide", "-n 16 -r up --guard most", 0),
     ("million", "-n 16 -r nearest", 0),
+    # Full searches, and those that only choose the words about a zero.
+    ("tight", "-n 16 -r down", 0),
+    ("tight", "-n 16 -r down --guard most --zero 0", 0),
+    # Wider beams before a refusal, and cones that idle.
+    ("wide", "-n 8 -r down", 1),
+    ("nearly straight", "-n 8 -r down", 1),
+    # Many short rounds, so that more of the work is outside the cones.
+    ("stairs", "-n 100000 -r up", 0),
+    ("stairs", "-n 100000 -r up --guard most --zero 0", 0),
 ]
 
 
