@@ -6,6 +6,7 @@
 // short, or the steps run out within a round. It rules nothing more out after that.
 part search_proof
 
+import hint
 import ./aim
 import ./bands { readings_rise }
 import ./cone { Cone }
@@ -216,6 +217,10 @@ fn Search.go_on_from(edit self, round: Round, was_sampled: Bool) -> Bool {
       if has_arrived(round.frontier, band, output) { @has_left(@entry_at(band, output)) }
     }
   }
+
+  // Most of a run's time goes in these cones, and they're some 4% slower if this is inlined into
+  // `run_rounds`, as it otherwise would be. slow/compare_work.py measures that.
+  hint.no_inline()
 
   starts = @starts(round.frontier, round.look_ahead)
   @effort.store(starts.size)
