@@ -237,3 +237,6 @@ which need Python 3, also check the printed text on large ones.
 - The rest of the text is right: the margins, the reasons as they're printed, the warning that a
   shorter table may not need a bend, the count of narrow rows, the line "Zero is held", and a
   refusal's words on standard error.
+
+slow/compare_work.py checks that long runs give the same answers as an earlier commit's, in at most
+2% more instructions. It needs valgrind and takes some five minutes, so it's run by hand.
