@@ -6,7 +6,6 @@
 // short, or the steps run out within a round. It rules nothing more out after that.
 part search_proof
 
-import hint
 import ./aim
 import ./bands { readings_rise }
 import ./cone { Cone }
@@ -161,7 +160,8 @@ fn Search.new(bands: [Measurement], settings: Settings) -> Search {
 
 fn Search.has_ended(self) -> Bool { not @reached_now[@bands.size - 1].is_empty() }
 
-fn Search.reach(edit self, band: Size, outputs: Span) {
+// A cone may call this at every step, so long searches are slower if it's not inline.
+inline fn Search.reach(edit self, band: Size, outputs: Span) {
   claim @extends(old self)
   claim every output: Value {
     if outputs.has(output) { @has_reached(band, output) }
@@ -217,10 +217,6 @@ fn Search.go_on_from(edit self, round: Round, was_sampled: Bool) -> Bool {
       if has_arrived(round.frontier, band, output) { @has_left(@entry_at(band, output)) }
     }
   }
-
-  // Most of a run's time goes in these cones, and they're some 4% slower if this is inlined into
-  // `run_rounds`, as it otherwise would be. slow/compare_work.py measures that.
-  hint.no_inline()
 
   starts = @starts(round.frontier, round.look_ahead)
   @effort.store(starts.size)
